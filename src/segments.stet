@@ -1,8 +1,19 @@
 // Exact geometry on a grid of whole numbers, so that rounding can't hide a crossing.
+import ./plane { Vec, xy }
 
 pub type Coordinate = Int where -1_000_000 <= it <= 1_000_000
 pub data Point { x: Coordinate, y: Coordinate }
 pub data Segment { root: Point, tip: Point }
+
+pub fn Point.vec(self) -> Vec { xy(F64(@x), F64(@y)) }
+
+pub fn Point.nearest(v: Vec) -> Point {
+  Point { x: nearest_coordinate(v.x), y: nearest_coordinate(v.y) }
+}
+
+fn nearest_coordinate(value: F64) -> Coordinate {
+  value.round().to_int(-1_000_000, 1_000_000) else panic("nothing is drawn off the grid")
+}
 
 type Offset = Int where -2_000_000 <= it <= 2_000_000
 

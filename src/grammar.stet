@@ -1,0 +1,119 @@
+// The tiny grammar. Every rule rewrites a bud, X, into a sprig of twigs and new buds.
+import ./plane { Vec, direction, xy }
+import ./segments { Point, Segment, runs_into }
+
+const turn_degrees = 20.0
+const shrink_factor = 0.8
+
+// The microbes, in the order in which they take over.
+pub table Microbe | usual_rule: Str {
+  fork            | "F[+++X][---X]F[++F[++X]-FX][--F[--X]+FX]"
+  curl            | "F[---X]F+[---X]F++[----X]<F++[----X]F+++<F+++<F+++<F+++<F"
+  feather         | "F[++F][--F]F[++<FX][--<FX]<F[++<F][--<F]<FX"
+}
+
+// Joint 0 is the bud that's rewritten, and twig n runs from joint `from` to joint n + 1.
+pub data Step { from: Size, to: Vec }
+
+// `heading` is a unit vector.
+pub data NewBud { joint: Size, heading: Vec }
+
+// A rule's sprig sets out from the origin along the x axis, and its furthest joint is 1 away.
+pub type Rule {
+  pub readonly text: Text,
+  pub readonly steps: List<Step>,
+  pub readonly buds: List<NewBud>,
+}
+
+pub data Rules { fork: Rule, curl: Rule, feather: Rule }
+
+pub fn Rules.of(self, microbe: Microbe) -> read Rule {
+  match microbe {
+    :fork => @fork
+    :curl => @curl
+    :feather => @feather
+  }
+}
+
+pub table BadRule | message: Str {
+  unknown_symbol  | "a rule is made of F X + - < [ and ]"
+  unbalanced      | "every [ needs a ] after it, and every ] a [ before it"
+  no_twig         | "a rule needs an F, or it would grow nothing"
+  tangled         | "its twigs cross, or are too small to tell apart, so it could never grow"
+}
+
+data Turtle { joint: Size = 0, at: Vec, turns: Int = 0, stride: F64 = 1.0 }
+
+fn Turtle.heading(self) -> Vec { direction(F64(@turns) * turn_degrees) }
+
+pub fn Rule.parse(text: Str) -> Rule {
+  var turtle = Turtle { at: xy(0.0, 0.0) }, saved = List<Turtle>()
+  var steps = List<Step>(), buds = List<NewBud>()
+  for symbol in text.chars {
+    match symbol {
+      'F' => {
+        turtle.at = turtle.at + turtle.heading().scale(turtle.stride)
+        steps.push(Step { from: turtle.joint, to: turtle.at })
+        turtle.joint = steps.size
+      }
+      'X' => buds.push_unique(NewBud { joint: turtle.joint, heading: turtle.heading() })
+      '+' => turtle.turns += 1
+      '-' => turtle.turns -= 1
+      '<' => turtle.stride *= shrink_factor
+      '[' => saved.push(turtle)
+      ']' => turtle = saved.pop() else fail BadRule.unbalanced
+      ' ' => {}
+      else => fail BadRule.unknown_symbol
+    }
+  }
+
+  if not saved.is_empty() { fail BadRule.unbalanced }
+  reach = steps.map(step => step.to.length()).max() else fail BadRule.no_twig
+  if reach == 0.0 { fail BadRule.tangled }
+  for edit step in steps { step.to = xy(step.to.x / reach, step.to.y / reach) }
+
+  rule = Rule { text, steps, buds }
+  if rule.is_tangled() { fail BadRule.tangled }
+  rule
+}
+
+pub fn Rules.usual() -> Rules {
+  Rules {
+    fork: Rule.parse(Microbe.fork.usual_rule),
+    curl: Rule.parse(Microbe.curl.usual_rule),
+    feather: Rule.parse(Microbe.feather.usual_rule),
+  } catch _ {
+    panic("the usual rules are well formed")
+  }
+}
+
+// Where a sprig grows. `reach` points along the bud, and is as long as the sprig's furthest joint
+// is far.
+pub data Pose { root: Point, reach: Vec, is_mirrored: Bool = false }
+
+// Turns, scales and mirrors a vector of the rule's.
+pub fn Pose.orient(self, v: Vec) -> Vec {
+  xy(v.x, if @is_mirrored { -v.y } else { v.y }).rotate(@reach)
+}
+
+// The rule's twigs, with each joint rounded to the grid once, so that twigs meet exactly.
+pub fn Rule.sprig(self, pose: Pose) -> List<Segment> {
+  var twigs = List<Segment>()
+  for step in @steps {
+    root = if step.from == 0 { pose.root } else { twigs[step.from - 1].tip }
+    twigs.push(Segment { root, tip: Point.nearest(pose.root.vec() + pose.orient(step.to)) })
+  }
+
+  twigs
+}
+
+// Tries the sprig far larger than it will ever grow.
+fn Rule.is_tangled(self) -> Bool {
+  twigs = @sprig(Pose { root: Point { x: 0, y: 0 }, reach: xy(100_000.0, 0.0) })
+  for index, twig in twigs {
+    if twig.root == twig.tip { return true }
+    if twigs[..index].any(earlier => runs_into(twig, earlier)) { return true }
+  }
+
+  false
+}

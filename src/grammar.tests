@@ -1,0 +1,31 @@
+// The twigs as (root x, root y, tip x, tip y), for a sprig that grows 1,000 up from (5, 0).
+fn grown(text: Str, is_mirrored: Bool = false) -> List<(Int, Int, Int, Int)> {
+  pose = Pose { root: Point { x: 5, y: 0 }, reach: xy(0.0, 1000.0), is_mirrored }
+  Rule.parse(text).sprig(pose).map(twig => {
+    (Int(twig.root.x), Int(twig.root.y), Int(twig.tip.x), Int(twig.tip.y))
+  })
+}
+
+expect grown("F F") == [(5, 0, 5, 500), (5, 500, 5, 1000)]
+expect grown("F<F") == [(5, 0, 5, 556), (5, 556, 5, 1000)]
+expect grown("+++F") == [(5, 0, -861, 500)]
+expect grown("+++F", is_mirrored: true) == [(5, 0, 871, 500)]
+expect grown("F[---F]F") == [(5, 0, 5, 500), (5, 500, 438, 750), (5, 500, 5, 1000)]
+
+test "a bud sits on the joint where it's written, once" {
+  expect Rule.parse("XF[+FXX]X").buds.map(bud => Int(bud.joint)) == [0, 2, 1]
+}
+
+test "each usual rule leaves buds for the next microbe" {
+  expect not Rules.usual().of(each(Microbe.all)).buds.is_empty()
+}
+
+expect Rule.parse("FY") fails :unknown_symbol
+expect Rule.parse("F[F") fails :unbalanced
+expect Rule.parse("F]F[") fails :unbalanced
+expect Rule.parse("") fails :no_twig
+expect Rule.parse("[+X]X") fails :no_twig
+expect Rule.parse("[F]F") fails :tangled
+expect Rule.parse("FF+++++++F+++++++FFF") fails :tangled
+expect Rule.parse("F" + "<".repeat(100) + "F") fails :tangled
+expect Rule.parse("<".repeat(5000) + "F") fails :tangled
