@@ -1,0 +1,78 @@
+// A leaf and its veins. Growth may propose any sprig, but only this module can add one.
+import ./grammar { Microbe }
+import ./segments { Point, Segment, runs_into }
+
+// Degree-days above freezing.
+pub type Warmth = Int where it >= 0
+
+pub data Twig {
+  line: Segment,
+  width: Int,
+  cause: Microbe?,   // A rib has none.
+  ripeness: Warmth,  // The least warmth at which a cabbage has this twig.
+}
+
+// `twigs` has all that the leaf will ever grow, oldest first. The first grows from `base`, which
+// has to be inside the outline.
+pub type Leaf {
+  pub readonly outline: List<Segment>,
+  pub readonly base: Point,
+  pub readonly twigs: List<Twig>,
+}
+  // Veins never cross.
+  claim every i in 0..@twigs.size {
+    every j in 0..i { not runs_into(@twigs[i].line, @twigs[j].line) }
+  }
+  // Veins never leave the leaf: none reaches the outline, and each hangs from the base by twigs
+  // that are there whenever it is.
+  claim every twig in @twigs {
+    every edge in @outline { not runs_into(twig.line, edge) }
+  }
+  claim every i in 0..@twigs.size {
+    @twigs[i].line.root == @base or any j in 0..i { bears(@twigs[j], @twigs[i]) }
+  }
+
+pub fn Leaf.new(take outline: List<Segment>, base: Point) -> Leaf {
+  Leaf { outline, base, twigs: [] }
+}
+
+fn bears(parent: Twig, child: Twig) -> Bool {
+  parent.line.tip == child.line.root and parent.ripeness <= child.ripeness
+}
+
+fn Leaf.accepts(self, twig: Twig) -> Bool {
+  @outline.all(edge => not runs_into(twig.line, edge))
+    and @twigs.all(other => not runs_into(twig.line, other.line))
+    and (twig.line.root == @base or @twigs.any(parent => bears(parent, twig)))
+}
+
+// Adds the whole sprig, or returns false and adds none of it.
+pub fn Leaf.add(edit self, sprig: [Twig]) -> Bool {
+  claim @twigs == if result { old @twigs + sprig } else { old @twigs }
+  claim @outline == old @outline and @base == old @base
+
+  size_before = @twigs.size
+  for twig in sprig {
+    if not @accepts(twig) {
+      @twigs.truncate(size_before)
+      return false
+    }
+
+    @twigs.push(twig)
+  }
+
+  true
+}
+
+// The veins of this leaf in a crock that got `warmth`.
+pub fn Leaf.veins(self, warmth: Warmth) -> List<Twig> {
+  claim every twig in @twigs { result.has(twig) == (twig.ripeness <= warmth) }
+  claim every twig in result { @twigs.has(twig) }
+
+  @twigs.filter(twig => twig.ripeness <= warmth)
+}
+
+pub proof fn riper_has_every_branch(leaf: Leaf, less: Warmth, more: Warmth) {
+  require less <= more
+  claim every twig in leaf.veins(less) { leaf.veins(more).has(twig) }
+}
