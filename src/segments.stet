@@ -15,6 +15,18 @@ fn nearest_coordinate(value: F64) -> Coordinate {
   value.round().to_int(-1_000_000, 1_000_000) else panic("nothing is drawn off the grid")
 }
 
+// The gap between the boxes around two segments, which are at least that far apart.
+pub fn Segment.box_gap(self, other: Segment) -> Int {
+  max(
+    gap_between(@root.x, @tip.x, other.root.x, other.tip.x),
+    gap_between(@root.y, @tip.y, other.root.y, other.tip.y),
+  )
+}
+
+fn gap_between(a1: Coordinate, a2: Coordinate, b1: Coordinate, b2: Coordinate) -> Int {
+  max(min(a1, a2) - max(b1, b2), min(b1, b2) - max(a1, a2))
+}
+
 type Offset = Int where -2_000_000 <= it <= 2_000_000
 
 // Whether `new` meets `other` anywhere but at its own root, which is where a twig joins its parent.

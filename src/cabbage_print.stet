@@ -1,0 +1,82 @@
+// Carves the halved cabbage.
+import markup
+import math { pi }
+import ./block { Block, Ink }
+import ./grammar { Microbe }
+import ./head { grid_scale, surface }
+import ./leaves { Leaf, Twig, Warmth }
+import ./plane { Vec, sample, xy }
+
+// Each microbe has an ink of its own, here and in the margin.
+pub table ink_of(microbe: Microbe) -> Ink {
+  :fork    => :pine
+  :curl    => :persimmon
+  :feather => :indigo
+}
+
+// `foot` is where the bottom of the core goes.
+pub fn carve_cabbage(edit block: Block, foot: Vec, leaves: [Leaf], warmth: Warmth) {
+  block.add(
+    "<g class=\"cabbage\" data-warmth=\"{warmth}\" transform=\"translate({foot.x} {foot.y}) scale(1 -1)\">\n"
+  )
+  carve_wrapper(edit block)
+  for leaf in leaves { carve_leaf(edit block, leaf, warmth) }
+  carve_core(edit block)
+  block.add("</g>\n")
+}
+
+// The dark outer leaves, which the knife met edge on.
+fn carve_wrapper(edit block: Block) {
+  top = sample(90, t => surface(1.0 - 2.0 * t, 1.01 + 0.025 * (9.0 * pi * t).sin().abs()))
+  block.fill_outlined(:pine, top + [surface(-1.0, 0.5), xy(0.0, 0.0), surface(1.0, 0.5)], 2.5)
+  for side in [-1.0, 1.0] {
+    outer = sample(60, t => {
+      ruffle = 0.025 * t * (t * 24.0).sin().abs()
+      surface(side * (1.07 + ruffle - 0.12 * t.powi(12)), 1.06 * t) - xy(0.0, 5.0 * (1.0 - t))
+    })
+
+    block.fill_outlined(:pine, outer + sample(20, t => surface(side * 0.94, 1.0 - t)), 2.5)
+    for (from, to) in [(0.04, 0.3), (0.33, 0.62), (0.65, 0.9)] {
+      block.gouge(:straw, sample(12, t => surface(side * 1.04, from + (to - from) * t)), 2.6)
+    }
+  }
+}
+
+fn carve_core(edit block: Block) {
+  core =
+    [xy(-21.0, -2.0)] + sample(16, t => surface(2.0 * t - 1.0, 0.0).scale(1.1)) + [xy(21.0, -2.0)]
+  block.fill_outlined(:paper, core, 3.0)
+  for x in [-1.0, 0.0, 1.0] {
+    block.gouge(
+      :straw,
+      sample(5, t => xy(x * (13.0 - 5.0 * t * t), 5.0 + t * (54.0 - 16.0 * x * x))),
+      4.5,
+    )
+  }
+}
+
+// The leaf and its veins are written in the grid's own whole numbers, so that what's true of them
+// on the grid is true in the file.
+fn carve_leaf(edit block: Block, leaf: Leaf, warmth: Warmth) {
+  edge = leaf.outline.map(side => "{side.root.x} {side.root.y}").join(" ")
+  block.add("<g class=\"leaf\" fill=\"none\" transform=\"scale({1.0 / grid_scale})\">\n")
+  block.add(
+    "<polygon fill=\"{Ink.paper.color}\" stroke=\"{Ink.soot.color}\" stroke-width=\"44\" points=\"{edge}\"/>\n"
+  )
+
+  // Older veins are printed last, so that each sprig tucks under its parent.
+  veins = leaf.veins(warmth).reversed()
+  for sprig in veins.chunks_by(twig => (twig.ripeness, twig.width)) { block.add(sprig_mark(sprig)) }
+  block.add("</g>\n")
+}
+
+// A browser shows the title when the pointer rests on the sprig.
+fn sprig_mark(sprig: [Twig]) -> Html {
+  Twig { width, cause, ripeness, .. } = sprig[0]
+  ink = cause.map(microbe => ink_of(microbe)) else Ink.soot
+  title = cause.map(microbe => "{microbe.name}, degree-day {ripeness}") else "rib"
+  data = sprig
+    .map(twig => "M{twig.line.root.x} {twig.line.root.y} {twig.line.tip.x} {twig.line.tip.y}")
+    .join("")
+  "<path stroke=\"{ink.color}\" stroke-width=\"{width}\" d=\"{data}\"><title>{title}</title></path>\n"
+}

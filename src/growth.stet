@@ -1,0 +1,123 @@
+// How a cabbage ripens. It's grown once, until it's full, and each twig records the warmth that
+// bought it. A crock's cabbage is that history up to the crock's own warmth.
+import ./grammar { Microbe, Pose, Rule, Rules }
+import ./head { Bud, Head, grid_scale }
+import ./leaves { Leaf, Twig, Warmth }
+import ./plane { direction, distance_to_line }
+import ./segments { Segment }
+
+// Each degree-day buys one rewrite, and sours the brine. A microbe has the crock once the warmth
+// is past this much, until the next takes over.
+pub table takes_over_after(microbe: Microbe) -> Warmth {
+  :fork    => 0
+  :curl    => 50
+  :feather => 125
+}
+
+// The microbe that makes the rewrite which this degree-day buys.
+pub fn microbe_at(warmth: Warmth) -> Microbe {
+  if warmth > takes_over_after(:feather) { return :feather }
+  if warmth > takes_over_after(:curl) { :curl } else { :fork }
+}
+
+// The reach of a microbe's first sprigs and of its last, in the print's units.
+table reaches(microbe: Microbe) -> (F64, F64) {
+  :fork    => (52.0, 12.0)
+  :curl    => (24.0, 8.0)
+  :feather => (26.0, 7.0)
+}
+
+const shrink_per_round = 0.88
+const leans = [0.0, 15.0, -15.0, 30.0, -30.0]  // In degrees, to find room.
+const breathing_room = 0.7 * grid_scale        // The paper that shows between two veins' ink.
+
+type Growth { leaves: List<Leaf>, buds: List<Bud>, spent: Warmth = 0 }
+
+// Returns the cabbage's leaves, with all that any warmth could grow in them.
+pub fn ripen(rules: Rules) -> List<Leaf> {
+  Head { leaves, buds } = Head.new()
+  var growth = Growth { leaves, buds }
+  for microbe in Microbe.all { growth.ferment(microbe, rules.of(microbe)) }
+  growth.leaves
+}
+
+// Gives a microbe its turn, as rounds of ever smaller sprigs. The turn ends when the brine is too
+// sour for it, or when even its smallest sprig finds no room.
+fn Growth.ferment(edit self, microbe: Microbe, rule: Rule) {
+  @spent = max(@spent, takes_over_after(microbe))
+  (largest, smallest) = reaches(microbe)
+  var reach = largest
+  while microbe_at(@spent + 1) == microbe {
+    spent_before = @spent
+    @round(microbe, rule, reach * grid_scale)
+    if reach == smallest and @spent == spent_before { return }
+    reach = max(reach * shrink_per_round, smallest)
+  }
+}
+
+// Offers each bud a rewrite, oldest first. One without room waits for a later round.
+fn Growth.round(edit self, microbe: Microbe, rule: Rule, reach: F64) {
+  var waiting = List<Bud>(), fresh = List<Bud>()
+  for bud in replace(edit @buds, []) {
+    if microbe_at(@spent + 1) == microbe and @rewrite(bud, microbe, rule, reach) is some(buds) {
+      fresh.append(buds)
+    } else {
+      waiting.push(bud)
+    }
+  }
+
+  @buds = waiting + fresh
+}
+
+// Grows a whole sprig from the bud and returns its buds, or returns none if there's no room.
+fn Growth.rewrite(edit self, bud: Bud, microbe: Microbe, rule: Rule, reach: F64) -> List<Bud>? {
+  width = (24.0 + reach / 34.0).round().to_int() else panic("a reach is finite")
+  for lean in leans {
+    for is_mirrored in [bud.is_mirrored, not bud.is_mirrored] {
+      pose = Pose {
+        root: bud.at,
+        reach: bud.heading.rotate(direction(lean)).scale(reach),
+        is_mirrored,
+      }
+
+      lines = rule.sprig(pose)
+      if not lines.all(line => has_room(@leaves[bud.leaf], bud, line, width)) { continue }
+
+      sprig = lines.map(line => Twig { line, width, cause: microbe, ripeness: @spent + 1 })
+      if @leaves[bud.leaf].add(sprig) {
+        @spent += 1
+        return buds_of(rule, pose, lines, bud.leaf)
+      }
+    }
+  }
+
+  none
+}
+
+fn buds_of(rule: Rule, pose: Pose, lines: [Segment], leaf: Size) -> List<Bud> {
+  rule.buds.map(bud => {
+    Bud {
+      leaf,
+      at: if bud.joint == 0 { pose.root } else { lines[bud.joint - 1].tip },
+      heading: pose.orient(bud.heading).normalize() else panic("a sprig has some reach"),
+      is_mirrored: pose.is_mirrored != (bud.heading.y > 0.0),
+    }
+  })
+}
+
+// Whether a twig's ink would stay clear of the leaf's edge and older veins, apart from at its bud.
+// This is for the eye. It's the leaf that rules out crossings.
+fn has_room(leaf: Leaf, bud: Bud, line: Segment, width: Int) -> Bool {
+  line.root != line.tip
+    and leaf.outline.all(edge => is_clear(line, edge, bud, F64(width) / 2.0 + 2.0 * breathing_room))
+    and leaf.twigs.all(twig => {
+      is_clear(line, twig.line, bud, F64(width + twig.width) / 2.0 + breathing_room)
+    })
+}
+
+fn is_clear(line: Segment, other: Segment, bud: Bud, gap: F64) -> Bool {
+  if F64(line.box_gap(other)) >= gap { return true }
+  distance_to_line(line.tip.vec(), other.root.vec(), other.tip.vec()) >= gap
+    and (other.tip == bud.at
+      or distance_to_line(other.tip.vec(), line.root.vec(), line.tip.vec()) >= gap)
+}
