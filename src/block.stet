@@ -20,7 +20,7 @@ pub fn Block.new() -> Block { Block {} }
 
 pub fn Block.add(edit self, take mark: Html) { @marks.push(mark) }
 
-pub fn Block.svg(self, width: Int, height: Int, title: Str) -> Text {
+pub fn Block.svg(self, width: F64, height: F64, title: Str) -> Text {
   picture: Html = """
     <svg xmlns="http://www.w3.org/2000/svg" viewBox="0 0 {width} {height}" stroke-linecap="round" stroke-linejoin="round">
     <title>{title}</title>
@@ -43,6 +43,22 @@ pub fn Block.fill_outlined(edit self, ink: Ink, shape: [Vec], width: F64, edge: 
   @add(
     "<path fill=\"{ink.color}\" stroke=\"{edge.color}\" stroke-width=\"{width}\" d=\"{path_data(shape)}z\"/>\n"
   )
+}
+
+pub fn Block.line(edit self, ink: Ink, points: [Vec], width: F64) {
+  @add(
+    "<path fill=\"none\" stroke=\"{ink.color}\" stroke-width=\"{width.to_fixed(1)}\" d=\"{path_data(points)}\"/>\n"
+  )
+}
+
+// A thin wash, which lets the inks beneath show through.
+pub fn Block.overprint(edit self, ink: Ink, shape: [Vec]) {
+  @add("<path fill=\"{ink.color}\" fill-opacity=\"0.55\" d=\"{path_data(shape)}z\"/>\n")
+}
+
+// A short, straight cut.
+pub fn Block.nick(edit self, ink: Ink, from: Vec, to: Vec, width: F64) {
+  @gouge(ink, [from, from.mix(to, 0.4), to], width)
 }
 
 // One cut along `spine`, which swells to `width` and tapers to a point at each end.

@@ -2,7 +2,7 @@
 // units, with y up from the foot of the core. `grid_scale` takes those to the veins' finer grid.
 import math { pi }
 import ./leaves { Leaf, Twig }
-import ./plane { Vec, direction, sample, xy }
+import ./plane { Vec, bezier, direction, sample, xy }
 import ./segments { Point, Segment }
 
 pub const grid_scale = 40.0
@@ -25,11 +25,7 @@ pub fn surface(across: F64, up: F64) -> Vec {
   swell = xy(150.0 * across, 140.0 - 124.0 * side)
   shoulder = xy(170.0 * across, 255.0 - 90.0 * side)
   crown = xy(136.0 * across, 345.0 - 66.0 * side)
-  down = 1.0 - up
-  start.scale(down.powi(3))
-    + swell.scale(3.0 * down * down * up)
-    + shoulder.scale(3.0 * down * up * up)
-    + crown.scale(up.powi(3))
+  bezier(start, swell, shoulder, crown, up)
 }
 
 // A point of one leaf, where `across` runs from -1 to 1 between its own edges.
