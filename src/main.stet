@@ -1,5 +1,51 @@
+import cli
 import io
-import ./grammar { Rules }
+import system
+import ./grammar { Microbe, Rule, Rules }
 import ./print
 
-fn main() { io.write_stdout(print.make(1, Rules.usual())) }
+// Carves an SVG print of five buried crocks after one winter.
+//
+// A rule says what a bud turns into: F grows a twig, X leaves a new bud, + and - turn by 20
+// degrees, < makes later twigs a fifth shorter, and [ ] enclose a side branch.
+data Options {
+  seed: Int = 1,   // which winter
+  fork: Text?,     // the first microbe's rule, such as "F[+FX][-FX]"
+  curl: Text?,     // the second microbe's rule
+  feather: Text?,  // the third microbe's rule
+  out: cli.File?,  // save the print here, in place of printing it
+}
+
+Options is cli.Cli {
+  seed as "-s --seed",
+  fork as "--fork RULE",
+  curl as "--curl RULE",
+  feather as "--feather RULE",
+  out as "-o --out"
+}
+
+type Refused { message: Text }
+
+fn read_rule(microbe: Microbe, given: Text?) -> Rule {
+  Rule.parse(given else microbe.usual_rule) catch e {
+    fail Refused { message: "--{microbe.name}: {e.message}" }
+  }
+}
+
+fn main() -> u8 {
+  options = cli.read<Options>("crocks") catch e { return cli.report(e) }
+  rules = Rules {
+    fork: read_rule(:fork, options.fork),
+    curl: read_rule(:curl, options.curl),
+    feather: read_rule(:feather, options.feather),
+  } catch e {
+    return io.report(2, "crocks: {system.unquoted_line(e.message)}")
+  }
+
+  svg = print.make(options.seed, rules)
+  io.save_or_print(options.out?.path(), add => add(svg)) catch e {
+    return io.report(1, "crocks: {e}")
+  }
+
+  0
+}
