@@ -48,7 +48,7 @@ pub fn bezier(a: Vec, b: Vec, c: Vec, d: Vec, t: F64) -> Vec {
 }
 
 pub fn circle(center: Vec, radius: F64) -> List<Vec> {
-  sample(if radius < 8.0 { 8 } else { 36 }, t => center + direction(360.0 * t).scale(radius))
+  sample(if radius < 6.0 { 8 } else { 36 }, t => center + direction(360.0 * t).scale(radius))
 }
 
 pub fn rectangle(left: F64, top: F64, right: F64, bottom: F64) -> List<Vec> {

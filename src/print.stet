@@ -1,13 +1,17 @@
 // Puts the whole print together.
 import random
 import ./block { Block }
-import ./crock_print { Crock, carve_crock }
+import ./crock_print { Crock, carve_crock, crock_height }
 import ./grammar { Rules }
 import ./ground_print { carve_earth, carve_snow, frost_y }
 import ./growth
+import ./lettering { carve_text, text_width }
+import ./margin_print { carve_rules, carve_tally }
 import ./plane { rectangle, xy }
 import ./sheet
 import ./winter { Winter, sites }
+
+const title = "One Winter, Five Crocks"
 
 pub fn make(seed: Int, rules: Rules) -> Text {
   winter = Winter.new(seed)
@@ -23,10 +27,31 @@ pub fn make(seed: Int, rules: Rules) -> Text {
     lid = xy(sheet.x_of(site.x), sheet.y_of(F64(site.depth)))
     crock = Crock { lid, warmth: winter.warmth_at(site), frost_y: frost_y(winter, lid.x) }
     carve_crock(edit block, crock, leaves, edit hand)
+    carve_tally(edit block, lid + xy(0.0, crock_height + 16.0), leaves, crock.warmth)
   }
 
   carve_frame(edit block)
-  block.svg(sheet.width, sheet.height, "One Winter, Five Crocks")
+  carve_title(edit block, seed)
+  carve_rules(edit block, rules)
+  block.svg(sheet.width, sheet.height, title)
+}
+
+fn carve_title(edit block: Block, seed: Int) {
+  carve_text(
+    edit block,
+    :soot,
+    title,
+    xy(sheet.left + text_width(title, 44.0) / 2.0, sheet.top - 52.0),
+    44.0,
+  )
+  edition = "Winter {seed}"
+  carve_text(
+    edit block,
+    :persimmon,
+    edition,
+    xy(sheet.right - text_width(edition, 26.0) / 2.0, sheet.top - 43.0),
+    26.0,
+  )
 }
 
 // Clears the margins of any cut that ran over, and prints the border.

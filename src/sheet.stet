@@ -1,15 +1,15 @@
 // Where things go on the sheet, in the print's units, with y down.
 
 pub const width = 2240.0
-pub const height = 1900.0
+pub const height = 1950.0
 
 // The picture's frame. The rules are carved in the margin below it.
 pub const left = 70.0
 pub const right = 2170.0
-pub const top = 70.0
-pub const bottom = 1490.0
+pub const top = 126.0
+pub const bottom = 1520.0
 
-pub const ground = 600.0
+pub const ground = 620.0
 const units_per_cm = 5.0
 
 // These take the yard's centimeters to the sheet, and back.

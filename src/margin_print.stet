@@ -1,0 +1,131 @@
+// Carves what explains the picture: the rules in the margin, and a tally under each crock.
+import ./block { Block, Ink }
+import ./cabbage_print { ink_of }
+import ./grammar { Microbe, Rule, Rules }
+import ./growth { takes_over_after }
+import ./leaves { Leaf, Warmth }
+import ./lettering { carve_text, text_width }
+import ./plane { Vec, circle, rectangle, xy }
+import ./sheet
+
+const panel_top = sheet.bottom + 34.0
+const panel_bottom = sheet.height - 96.0
+const panel_gap = 30.0
+const picture_size = 184.0
+
+// How many times this microbe has rewritten a bud in a crock of this warmth.
+fn rewrite_count(leaves: [Leaf], microbe: Microbe, warmth: Warmth) -> Int {
+  twigs = leaves.flat_map(leaf => leaf.veins(warmth)).filter(twig => twig.cause == microbe)
+  Set.of(twigs.map(twig => twig.ripeness)).size
+}
+
+// A tag with a crock's warmth, and the rewrites that it bought.
+pub fn carve_tally(edit block: Block, top: Vec, leaves: [Leaf], warmth: Warmth) {
+  block.fill_outlined(:paper, rectangle(top.x - 188.0, top.y, top.x + 188.0, top.y + 66.0), 4.0)
+  carve_text(
+    edit block,
+    :soot,
+    warmth.with_noun("degree-day", "degree-days"),
+    top + xy(0.0, 21.0),
+    18.0,
+  )
+
+  counts = Microbe.all.map(microbe => {
+    (microbe, rewrite_count(leaves, microbe, warmth).with_noun(microbe.name, "{microbe.name}s"))
+  })
+
+  size = 10.2
+  var x = -text_width(counts.map(count => count.1).join("  "), size) / 2.0
+  for (microbe, words) in counts {
+    carve_text(
+      edit block,
+      ink_of(microbe),
+      words,
+      top + xy(x + text_width(words, size) / 2.0, 49.0),
+      size,
+    )
+    x += text_width("{words}   ", size) - text_width(" ", size)
+  }
+}
+
+pub fn carve_rules(edit block: Block, rules: Rules) {
+  width = (sheet.right - sheet.left - 2.0 * panel_gap) / 3.0
+  for index, microbe in Microbe.all {
+    left = sheet.left + F64(index) * (width + panel_gap)
+    block.fill_outlined(:paper, rectangle(left, panel_top, left + width, panel_bottom), 4.0)
+    carve_panel(edit block, microbe, rules.of(microbe), left, width)
+  }
+
+  key = "Each degree-day of warmth buys one rewrite      X bud    F twig    + - turn    < shorten    [ ] branch"
+  carve_text(edit block, :soot, key, xy(sheet.width / 2.0, panel_bottom + 44.0), 16.0)
+}
+
+table brine(microbe: Microbe) -> Str {
+  :fork    => "fresh"
+  :curl    => "tart"
+  :feather => "sour"
+}
+
+fn carve_panel(edit block: Block, microbe: Microbe, rule: Rule, left: F64, width: F64) {
+  ink = ink_of(microbe)
+  middle = (panel_top + panel_bottom) / 2.0 - 22.0
+  block.fill(ink, rectangle(left + 10.0, panel_top + 10.0, left + 270.0, panel_bottom - 54.0))
+  carve_text(edit block, :paper, microbe.name, xy(left + 140.0, middle - 50.0), 30.0)
+  carve_text(edit block, :paper, "{brine(microbe)} brine", xy(left + 140.0, middle + 6.0), 16.0)
+  carve_text(edit block, :paper, "from degree-day", xy(left + 140.0, middle + 42.0), 13.0)
+  carve_text(
+    edit block,
+    :paper,
+    "{takes_over_after(microbe) + 1}",
+    xy(left + 140.0, middle + 74.0),
+    20.0,
+  )
+
+  block.add("<g class=\"rule\"><title>{microbe.name}: X becomes {rule.text}</title>\n")
+  before = xy(left + 312.0, middle + 4.0)
+  block.line(:soot, [before + xy(0.0, 22.0), before], 8.0)
+  carve_bud(edit block, before, xy(0.0, -1.0), 1.5)
+  carve_arrow(edit block, xy(left + 346.0, middle))
+  carve_sprig(edit block, ink, rule, xy(left + 545.0, middle - 4.0))
+  block.add("</g>\n")
+
+  size = min(18.0, (width - 40.0) / text_width(rule.text, 1.0))
+  carve_text(edit block, ink, rule.text, xy(left + width / 2.0, panel_bottom - 27.0), size)
+}
+
+fn carve_arrow(edit block: Block, tail: Vec) {
+  outline = [
+    (0.0, -6.0),
+    (40.0, -3.0),
+    (34.0, -15.0),
+    (64.0, 0.0),
+    (34.0, 15.0),
+    (40.0, 3.0),
+    (0.0, 6.0),
+  ]
+  block.fill(:soot, outline.map(((x, y)) => tail + xy(x, y)))
+}
+
+// A bud is a round seed on the side of its joint that it will grow toward.
+fn carve_bud(edit block: Block, at: Vec, heading: Vec, scale: F64) {
+  block.fill_outlined(:straw, circle(at + heading.scale(8.5 * scale), 6.5 * scale), 2.0)
+}
+
+// The rule's own steps, pointing up from a stub of rib and fitted around `center`.
+fn carve_sprig(edit block: Block, ink: Ink, rule: Rule, center: Vec) {
+  upright = xy(0.0, -1.0)
+  joints = [xy(0.0, 0.0)] + rule.steps.map(step => step.to.rotate(upright))
+  stub = xy(0.0, 0.1)
+  var low = stub, high = stub
+  for joint in joints { (low, high) = (low.min(joint), high.max(joint)) }
+  scale = picture_size / (high - low).max_abs_component()
+  origin = center + xy(0.0, 8.0) - low.mix(high, 0.5).scale(scale)
+  placed = joints.map(joint => origin + joint.scale(scale))
+
+  for bud in rule.buds {
+    carve_bud(edit block, placed[bud.joint], bud.heading.rotate(upright), 1.0)
+  }
+
+  block.line(:soot, [origin + stub.scale(scale), origin], 8.0)
+  for index, step in rule.steps { block.line(ink, [placed[step.from], placed[index + 1]], 5.5) }
+}
