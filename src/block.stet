@@ -20,6 +20,13 @@ pub fn Block.new() -> Block { Block {} }
 
 pub fn Block.add(edit self, take mark: Html) { @marks.push(mark) }
 
+// Prints a picture inside a border, and trims any cut that runs over it. A sheet has one frame.
+pub fn Block.add_framed(edit self, picture: Block, frame: [Vec]) {
+  @add("<clipPath id=\"frame\"><path d=\"{path_data(frame)}z\"/></clipPath>\n")
+  @add("<g clip-path=\"url(#frame)\">\n{picture.marks}</g>\n")
+  @line(:soot, frame + [frame[0]], 10.0)
+}
+
 pub fn Block.svg(self, width: F64, height: F64, title: Str) -> Text {
   picture: Html = """
     <svg xmlns="http://www.w3.org/2000/svg" viewBox="0 0 {width} {height}" stroke-linecap="round" stroke-linejoin="round">

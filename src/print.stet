@@ -8,21 +8,35 @@ import ./growth
 import ./lettering { carve_text, text_width }
 import ./margin_print { carve_rules, carve_tally }
 import ./plane { rectangle, xy }
+import ./scenery_print { carve_scenery, carve_snowfall }
 import ./sheet
 import ./winter { Winter, sites }
 
 const title = "One Winter, Five Crocks"
 
 pub fn make(seed: Int, rules: Rules) -> Text {
+  var block = Block.new()
+  block.fill(:paper, rectangle(0.0, 0.0, sheet.width, sheet.height))
+  block.add_framed(
+    carve_yard(seed, rules),
+    rectangle(sheet.left, sheet.top, sheet.right, sheet.bottom),
+  )
+  carve_title(edit block, seed)
+  carve_rules(edit block, rules)
+  block.svg(sheet.width, sheet.height, title)
+}
+
+fn carve_yard(seed: Int, rules: Rules) -> Block {
   winter = Winter.new(seed)
   leaves = growth.ripen(rules)
 
   // The carver's hand has its own stream, so that a new gouge mark can't change the weather.
   var hand = random.stream(seed, 1)
   var block = Block.new()
-  block.fill(:indigo, rectangle(sheet.left, sheet.top, sheet.right, sheet.bottom))
+  carve_scenery(edit block, winter, edit hand)
   carve_earth(edit block, winter, edit hand)
   carve_snow(edit block, winter, edit hand)
+  carve_snowfall(edit block, winter, edit hand)
   for site in sites {
     lid = xy(sheet.x_of(site.x), sheet.y_of(F64(site.depth)))
     crock = Crock { lid, warmth: winter.warmth_at(site), frost_y: frost_y(winter, lid.x) }
@@ -30,10 +44,7 @@ pub fn make(seed: Int, rules: Rules) -> Text {
     carve_tally(edit block, lid + xy(0.0, crock_height + 16.0), leaves, crock.warmth)
   }
 
-  carve_frame(edit block)
-  carve_title(edit block, seed)
-  carve_rules(edit block, rules)
-  block.svg(sheet.width, sheet.height, title)
+  block
 }
 
 fn carve_title(edit block: Block, seed: Int) {
@@ -52,14 +63,4 @@ fn carve_title(edit block: Block, seed: Int) {
     xy(sheet.right - text_width(edition, 26.0) / 2.0, sheet.top - 43.0),
     26.0,
   )
-}
-
-// Clears the margins of any cut that ran over, and prints the border.
-fn carve_frame(edit block: Block) {
-  block.fill(:paper, rectangle(0.0, 0.0, sheet.width, sheet.top))
-  block.fill(:paper, rectangle(0.0, sheet.bottom, sheet.width, sheet.height))
-  block.fill(:paper, rectangle(0.0, 0.0, sheet.left, sheet.height))
-  block.fill(:paper, rectangle(sheet.right, 0.0, sheet.width, sheet.height))
-  border = rectangle(sheet.left, sheet.top, sheet.right, sheet.bottom)
-  block.line(:soot, border + [border[0]], 10.0)
 }
