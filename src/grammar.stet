@@ -2,7 +2,7 @@
 import ./plane { Vec, direction, xy }
 import ./segments { Point, Segment, runs_into }
 
-const turn_degrees = 20.0
+const turns_in_circle = 18
 const shrink_factor = 0.8
 
 // The microbes, in the order in which they take over.
@@ -44,7 +44,9 @@ pub table BadRule | message: Str {
 
 data Turtle { joint: Size = 0, at: Vec, turns: Int = 0, stride: F64 = 1.0 }
 
-fn Turtle.heading(self) -> Vec { direction(F64(@turns) * turn_degrees) }
+fn Turtle.heading(self) -> Vec {
+  direction(360.0 * F64(@turns.floor_mod(turns_in_circle)) / F64(turns_in_circle))
+}
 
 pub fn Rule.parse(text: Str) -> Rule {
   var turtle = Turtle { at: xy(0.0, 0.0) }, saved = List<Turtle>()

@@ -29,3 +29,7 @@ expect Rule.parse("[F]F") fails :tangled
 expect Rule.parse("FF+++++++F+++++++FFF") fails :tangled
 expect Rule.parse("F" + "<".repeat(100) + "F") fails :tangled
 expect Rule.parse("<".repeat(5000) + "F") fails :tangled
+
+test "turning full circle doesn't make more buds" {
+  expect Rule.parse("F" + "+X".repeat(1000)).buds.size == 18
+}

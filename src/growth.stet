@@ -1,9 +1,9 @@
-// How a cabbage ripens. It's grown once, until it's full, and each twig records the warmth that
-// bought it. A crock's cabbage is that history up to the crock's own warmth.
+// How a cabbage ripens. It's grown once, for the warmest crock, and each twig records the warmth
+// that bought it. Any other crock's cabbage is that history up to the crock's own warmth.
 import ./grammar { Microbe, Pose, Rule, Rules }
 import ./head { Bud, Head, grid_scale }
 import ./leaves { Leaf, Twig, Warmth }
-import ./plane { direction, distance_to_line }
+import ./plane { Vec, direction, distance_to_line }
 import ./segments { Segment }
 
 // Each degree-day buys one rewrite, and sours the brine. A microbe has the crock once the warmth
@@ -15,7 +15,7 @@ pub table takes_over_after(microbe: Microbe) -> Warmth {
 }
 
 // The microbe that makes the rewrite which this degree-day buys.
-pub fn microbe_at(warmth: Warmth) -> Microbe {
+fn microbe_at(warmth: Warmth) -> Microbe {
   if warmth > takes_over_after(:feather) { return :feather }
   if warmth > takes_over_after(:curl) { :curl } else { :fork }
 }
@@ -31,23 +31,31 @@ const shrink_per_round = 0.88
 const leans = [0.0, 15.0, -15.0, 30.0, -30.0]  // In degrees, to find room.
 const breathing_room = 0.7 * grid_scale        // The paper that shows between two veins' ink.
 
-type Growth { leaves: List<Leaf>, buds: List<Bud>, spent: Warmth = 0 }
+// The sine of the narrowest angle at which a fine twig leaves its parent.
+const least_spread = 0.75
 
-// Returns the cabbage's leaves, with all that any warmth could grow in them.
-pub fn ripen(rules: Rules) -> List<Leaf> {
+type Growth { leaves: List<Leaf>, buds: List<Bud>, budget: Warmth, spent: Warmth = 0 }
+
+// Returns the cabbage's leaves, with all that `budget` buys. The budget only says when to stop, and
+// mustn't steer the growth, or equal warmth would grow different veins in different winters.
+pub fn ripen(rules: Rules, budget: Warmth) -> List<Leaf> {
   Head { leaves, buds } = Head.new()
-  var growth = Growth { leaves, buds }
+  var growth = Growth { leaves, buds, budget }
   for microbe in Microbe.all { growth.ferment(microbe, rules.of(microbe)) }
   growth.leaves
 }
 
-// Gives a microbe its turn, as rounds of ever smaller sprigs. The turn ends when the brine is too
-// sour for it, or when even its smallest sprig finds no room.
+fn Growth.can_pay(self, microbe: Microbe) -> Bool {
+  @spent < @budget and microbe_at(@spent + 1) == microbe
+}
+
+// Gives a microbe its turn, as rounds of ever smaller sprigs. The turn ends when the warmth runs
+// out, when the brine is too sour for it, or when even its smallest sprig finds no room.
 fn Growth.ferment(edit self, microbe: Microbe, rule: Rule) {
   @spent = max(@spent, takes_over_after(microbe))
   (largest, smallest) = reaches(microbe)
   var reach = largest
-  while microbe_at(@spent + 1) == microbe {
+  while @can_pay(microbe) {
     spent_before = @spent
     @round(microbe, rule, reach * grid_scale)
     if reach == smallest and @spent == spent_before { return }
@@ -59,7 +67,7 @@ fn Growth.ferment(edit self, microbe: Microbe, rule: Rule) {
 fn Growth.round(edit self, microbe: Microbe, rule: Rule, reach: F64) {
   var waiting = List<Bud>(), fresh = List<Bud>()
   for bud in replace(edit @buds, []) {
-    if microbe_at(@spent + 1) == microbe and @rewrite(bud, microbe, rule, reach) is some(buds) {
+    if @can_pay(microbe) and @rewrite(bud, microbe, rule, reach) is some(buds) {
       fresh.append(buds)
     } else {
       waiting.push(bud)
@@ -72,6 +80,7 @@ fn Growth.round(edit self, microbe: Microbe, rule: Rule, reach: F64) {
 // Grows a whole sprig from the bud and returns its buds, or returns none if there's no room.
 fn Growth.rewrite(edit self, bud: Bud, microbe: Microbe, rule: Rule, reach: F64) -> List<Bud>? {
   width = (24.0 + reach / 34.0).round().to_int() else panic("a reach is finite")
+  neighbors = neighbors_of(@leaves[bud.leaf], bud, reach, width)
   for lean in leans {
     for is_mirrored in [bud.is_mirrored, not bud.is_mirrored] {
       pose = Pose {
@@ -81,7 +90,11 @@ fn Growth.rewrite(edit self, bud: Bud, microbe: Microbe, rule: Rule, reach: F64)
       }
 
       lines = rule.sprig(pose)
-      if not lines.all(line => has_room(@leaves[bud.leaf], bud, line, width)) { continue }
+      has_room = lines.all(line => {
+        line.root != line.tip and neighbors.all(neighbor => neighbor.is_clear_of(line, bud))
+      })
+
+      if not has_room { continue }
 
       sprig = lines.map(line => Twig { line, width, cause: microbe, ripeness: @spent + 1 })
       if @leaves[bud.leaf].add(sprig) {
@@ -105,19 +118,33 @@ fn buds_of(rule: Rule, pose: Pose, lines: [Segment], leaf: Size) -> List<Bud> {
   })
 }
 
-// Whether a twig's ink would stay clear of the leaf's edge and older veins, apart from at its bud.
-// This is for the eye. It's the leaf that rules out crossings.
-fn has_room(leaf: Leaf, bud: Bud, line: Segment, width: Int) -> Bool {
-  line.root != line.tip
-    and leaf.outline.all(edge => is_clear(line, edge, bud, F64(width) / 2.0 + 2.0 * breathing_room))
-    and leaf.twigs.all(twig => {
-      is_clear(line, twig.line, bud, F64(width + twig.width) / 2.0 + breathing_room)
-    })
+// An edge or an older vein, and how far a new twig has to stay from it for paper to show between
+// them. This is for the eye. It's the leaf that rules out crossings.
+data Neighbor { line: Segment, gap: F64 }
+
+fn neighbors_of(leaf: Leaf, bud: Bud, reach: F64, width: Int) -> List<Neighbor> {
+  spot = Segment { root: bud.at, tip: bud.at }
+  var near = List<Neighbor>()
+  for edge in leaf.outline {
+    gap = F64(width) / 2.0 + 2.0 * breathing_room
+    if F64(spot.box_gap(edge)) <= reach + gap { near.push(Neighbor { line: edge, gap }) }
+  }
+
+  for twig in leaf.twigs {
+    gap = F64(width + twig.width) / 2.0 + breathing_room
+    if F64(spot.box_gap(twig.line)) <= reach + gap { near.push(Neighbor { line: twig.line, gap }) }
+  }
+
+  near
 }
 
-fn is_clear(line: Segment, other: Segment, bud: Bud, gap: F64) -> Bool {
-  if F64(line.box_gap(other)) >= gap { return true }
-  distance_to_line(line.tip.vec(), other.root.vec(), other.tip.vec()) >= gap
-    and (other.tip == bud.at
-      or distance_to_line(other.tip.vec(), line.root.vec(), line.tip.vec()) >= gap)
+fn Neighbor.is_clear_of(self, twig: Segment, bud: Bud) -> Bool {
+  F64(twig.box_gap(@line)) >= @gap
+    or (@keeps_gap(twig.tip.vec(), @line, bud) and @keeps_gap(@line.tip.vec(), twig, bud))
+}
+
+// A sprig starts out touching its parent, so near the bud it only has to be heading away.
+fn Neighbor.keeps_gap(self, point: Vec, line: Segment, bud: Bud) -> Bool {
+  needed = min(@gap, least_spread * (point - bud.at.vec()).length())
+  distance_to_line(point, line.root.vec(), line.tip.vec()) >= needed
 }

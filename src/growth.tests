@@ -1,5 +1,7 @@
 import ./plane { xy }
 
+const plenty = 100_000  // More warmth than a cabbage has room for.
+
 fn twigs_of(leaves: [Leaf]) -> List<Twig> { leaves.flat_map(leaf => leaf.twigs) }
 
 fn all_three(text: Str) -> Rules {
@@ -28,7 +30,7 @@ fn is_copy_of(rule: Rule, sprig: [Twig]) -> Bool {
 
 // Each degree-day buys at most one sprig, which is a whole copy of the ruling microbe's picture.
 fn expect_traceable(rules: Rules) {
-  for ripeness, sprig in twigs_of(ripen(rules)).group_by(twig => twig.ripeness) {
+  for ripeness, sprig in twigs_of(ripen(rules, plenty)).group_by(twig => twig.ripeness) {
     cause: Microbe? = match ripeness {
       0 => none
       1..=50 => :fork
@@ -48,15 +50,28 @@ test "so can the twigs of odd rules" {
 }
 
 test "with the usual rules, every degree-day buys a rewrite until the cabbage is lace" {
-  days = Set.of(twigs_of(ripen(Rules.usual())).map(twig => Int(twig.ripeness))).keys().sorted()
+  days =
+    Set.of(twigs_of(ripen(Rules.usual(), plenty)).map(twig => Int(twig.ripeness))).keys().sorted()
   expect days.size > 330
   expect days == List.filled_by(days.size, day => Int(day))
 }
 
 test "changing a later microbe's rule leaves the earlier growth alone" {
-  usual = twigs_of(ripen(Rules.usual()))
-  changed = twigs_of(ripen(Rules { ..Rules.usual(), feather: Rule.parse("F[+F][-F]") }))
+  usual = twigs_of(ripen(Rules.usual(), plenty))
+  changed = twigs_of(ripen(Rules { ..Rules.usual(), feather: Rule.parse("F[+F][-F]") }, plenty))
   expect usual != changed
   expect usual.filter(twig => twig.cause != :feather)
     == changed.filter(twig => twig.cause != :feather)
+}
+
+test "a rule of many short twigs still gets clear of its parent" {
+  rules = all_three(each("F".repeat(20), "FF+".repeat(6) + "FX", "F[++F][--F]".repeat(12)))
+  expect twigs_of(ripen(rules, plenty)).any(twig => twig.ripeness == 50)
+}
+
+test "stopping early grows just the start of the same history" {
+  full = ripen(Rules.usual(), plenty)
+  for budget in [0, 1, 49, 50, 51, 124, 125, 126, 300] {
+    expect twigs_of(ripen(Rules.usual(), budget)) == full.flat_map(leaf => leaf.veins(budget))
+  }
 }

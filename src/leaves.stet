@@ -12,8 +12,8 @@ pub data Twig {
   ripeness: Warmth,  // The least warmth at which a cabbage has this twig.
 }
 
-// `twigs` has all that the leaf will ever grow, oldest first. The first grows from `base`, which
-// has to be inside the outline.
+// `twigs` has all that the leaf grows in the warmest crock, oldest first. The first grows from
+// `base`, which has to be inside the outline.
 pub type Leaf {
   pub readonly outline: List<Segment>,
   pub readonly base: Point,

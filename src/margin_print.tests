@@ -1,7 +1,7 @@
 import ./growth { ripen }
 
 test "the tally splits a crock's warmth among the microbes, in turn" {
-  leaves = ripen(Rules.usual())
+  leaves = ripen(Rules.usual(), 200)
   for (warmth, counts) in [
     (0, [0, 0, 0]),
     (50, [50, 0, 0]),

@@ -28,7 +28,8 @@ pub fn make(seed: Int, rules: Rules) -> Text {
 
 fn carve_yard(seed: Int, rules: Rules) -> Block {
   winter = Winter.new(seed)
-  leaves = growth.ripen(rules)
+  warmest = sites.map(site => winter.warmth_at(site)).max() else panic("the yard has crocks")
+  leaves = growth.ripen(rules, warmest)
 
   // The carver's hand has its own stream, so that a new gouge mark can't change the weather.
   var hand = random.stream(seed, 1)
