@@ -29,8 +29,8 @@ fn is_copy_of(rule: Rule, sprig: [Twig]) -> Bool {
 }
 
 // Each degree-day buys at most one sprig, which is a whole copy of the ruling microbe's picture.
-fn expect_traceable(rules: Rules) {
-  for ripeness, sprig in twigs_of(ripen(rules, plenty)).group_by(twig => twig.ripeness) {
+fn expect_traceable(rules: Rules, budget: Warmth = plenty) {
+  for ripeness, sprig in twigs_of(ripen(rules, budget)).group_by(twig => twig.ripeness) {
     cause: Microbe? = match ripeness {
       0 => none
       1..=50 => :fork
@@ -74,4 +74,25 @@ test "stopping early grows just the start of the same history" {
   for budget in [0, 1, 49, 50, 51, 124, 125, 126, 300] {
     expect twigs_of(ripen(Rules.usual(), budget)) == full.flat_map(leaf => leaf.veins(budget))
   }
+}
+
+// Pieces that keep a generated rule's brackets balanced.
+table Piece   | text: Str {
+  twig        | "F"
+  bud         | "X"
+  left        | "++"
+  right       | "---"
+  shorter     | "<"
+  left_branch | "[++FX]"
+  back_branch | "[-------F]"
+}
+
+test "any short rule is either tangled or traceable" (pieces: [Piece; 6]) {
+  text = "F" + pieces.map(piece => piece.text).join("")
+  rule = Rule.parse(text) catch e {
+    expect e == :tangled
+    return
+  }
+
+  expect_traceable(Rules { fork: rule, curl: rule, feather: rule }, budget: 140)
 }

@@ -1,0 +1,86 @@
+#!/usr/bin/env python3
+"""Reads the built program's SVG, and checks the spec's rules with geometry of its own."""
+import itertools
+import os
+import subprocess
+import xml.etree.ElementTree as xml
+
+SVG = "{http://www.w3.org/2000/svg}"
+INKS = {"rib": "#1d1c24", "fork": "#44702f", "curl": "#c9482a", "feather": "#24497a"}
+
+
+def points(text):
+    numbers = [int(word) for word in text.split()]
+    return list(zip(numbers[::2], numbers[1::2]))
+
+
+def read_leaf(group):
+    twigs = []
+    for path in group.iter(SVG + "path"):
+        assert path.get("stroke") == INKS[path.find(SVG + "title").text.split(",")[0]]
+        twigs += [tuple(points(part)) for part in path.get("d").split("M")[1:]]
+    return points(group.find(SVG + "polygon").get("points")), twigs
+
+
+def cabbages(*arguments):
+    printed = subprocess.run([os.environ["PROGRAM"], *arguments], check=True, capture_output=True)
+    for group in xml.fromstring(printed.stdout).iterfind(".//*[@class='cabbage']"):
+        leaves = [read_leaf(leaf) for leaf in group.iterfind("*[@class='leaf']")]
+        yield int(group.get("data-warmth")), leaves
+
+
+def side(a, b, p):
+    return (b[0] - a[0]) * (p[1] - a[1]) - (b[1] - a[1]) * (p[0] - a[0])
+
+
+def lies_within(p, a, b):
+    return side(a, b, p) == 0 and min(a, b) < p < max(a, b)
+
+
+def cross(one, other):
+    (a, b), (c, d) = one, other
+    if side(a, b, c) * side(a, b, d) < 0 and side(c, d, a) * side(c, d, b) < 0:
+        return True
+    return b == d or any(lies_within(p, *one) for p in other) or any(lies_within(p, *other) for p in one)
+
+
+def is_inside(p, edges):
+    spanning = [(a, b) for a, b in edges if (a[1] > p[1]) != (b[1] > p[1])]
+    return sum((side(a, b, p) > 0) == (b[1] > a[1]) for a, b in spanning) % 2 == 1
+
+
+def check_geometry(leaves):
+    lines = []
+    for outline, twigs in leaves:
+        edges = list(zip(outline, outline[1:] + outline[:1]))
+        assert all(is_inside(end, edges) for twig in twigs for end in twig)
+        lines += edges + twigs
+
+    # Only lines that overlap from left to right can cross.
+    lines.sort(key=min)
+    for at, line in enumerate(lines):
+        for other in itertools.takewhile(lambda later: min(later) <= max(line), lines[at + 1:]):
+            assert not cross(line, other), (line, other)
+
+
+def check(rules, seeds):
+    crocks = sorted(crock for seed in seeds for crock in cabbages(f"--seed={seed}", *rules))
+    assert len(crocks) == 5 * len(seeds)
+    for (less, paler), (more, riper) in zip(crocks, crocks[1:]):
+        assert less < more or paler == riper
+        for (outline, few), (same_outline, many) in zip(paler, riper):
+            assert outline == same_outline and set(few) <= set(many)
+
+    check_geometry(crocks[-1][1])
+    return [(warmth, sum(len(twigs) for _, twigs in leaves)) for warmth, leaves in crocks]
+
+
+assert cross(((0, 0), (2, 2)), ((0, 2), (2, 0))) and not cross(((0, 0), (1, 1)), ((1, 1), (2, 2)))
+
+usual = check([], [*range(12), -(2**63), 2**63 - 1])
+assert len({warmth for warmth, _ in usual}) < len(usual), "no two crocks tied"
+assert usual[0][1] < 150 and usual[-1][1] > 2500, "from bare ribs to lace"
+
+for rule in ["FX", "F[+FX][-FX]", "F" + "+X" * 18, "F+++F+++F+++F+++FX", "F[++FX][--FX]" * 8]:
+    odd = check([f"--{microbe}={rule}" for microbe in ("fork", "curl", "feather")], [1, 2])
+    assert odd[-1][1] > odd[0][1]
