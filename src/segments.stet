@@ -85,8 +85,8 @@ proof fn never_beyond(new: Segment, i: Int, other: Segment, j: Int, n: Int, x: O
   new_tip = new.tip.x * x + new.tip.y * y
   other_root = other.root.x * x + other.root.y * y
   other_tip = other.tip.x * x + other.tip.y * y
-  prove (new.root.x * (n - i) + new.tip.x * i) * x == (other.root.x * (n - j) + other.tip.x * j) * x
-  prove (new.root.y * (n - i) + new.tip.y * i) * y == (other.root.y * (n - j) + other.tip.y * j) * y
+
+  // That distance is a weighted average of each segment's ends.
   prove new_root * (n - i) + new_tip * i == other_root * (n - j) + other_tip * j
   averages_differ(new_root, new_tip, i, other_root, other_tip, j, n)
 }
