@@ -14,3 +14,14 @@
 6. In every winter, one crock is half frozen and nearly bare, one is beneath a drift, and a snug one
    fills with lace. More earth or snow over a crock never makes it colder.
 7. The same seed and rules always give the same print.
+
+## Other rules
+- The lids are 32, 4, 66, 4 and 49 cm down. The wind drifts snow over one of the two shallowest.
+- A crock's warmth is measured at its lid over 120 days, and rounded to whole degree-days.
+- Degree-days 1 to 50 buy forks, 51 to 125 buy curls, and the rest buy feathers.
+- A microbe offers its largest sprig to every bud, oldest first, and then smaller ones. If even its
+  smallest has no room, the rest of its degree-days buy nothing, as the crock's tally shows.
+- The ribs cost no warmth, and are printed in black.
+- A rule is refused, with exit code 2, if it has an unknown symbol, unmatched brackets, no twig, or
+  twigs that cross each other. Spaces in a rule are ignored.
+- A print that can't be saved exits with 1. `--out` replaces an existing file.
