@@ -1,32 +1,8 @@
 #!/usr/bin/env python3
 """Reads the built program's SVG, and checks the spec's rules with geometry of its own."""
 import itertools
-import os
-import subprocess
-import xml.etree.ElementTree as xml
 
-SVG = "{http://www.w3.org/2000/svg}"
-INKS = {"rib": "#1d1c24", "fork": "#44702f", "curl": "#c9482a", "feather": "#24497a"}
-
-
-def points(text):
-    numbers = [int(word) for word in text.split()]
-    return list(zip(numbers[::2], numbers[1::2]))
-
-
-def read_leaf(group):
-    twigs = []
-    for path in group.iter(SVG + "path"):
-        assert path.get("stroke") == INKS[path.find(SVG + "title").text.split(",")[0]]
-        twigs += [tuple(points(part)) for part in path.get("d").split("M")[1:]]
-    return points(group.find(SVG + "polygon").get("points")), twigs
-
-
-def cabbages(*arguments):
-    printed = subprocess.run([os.environ["PROGRAM"], *arguments], check=True, capture_output=True)
-    for group in xml.fromstring(printed.stdout).iterfind(".//*[@class='cabbage']"):
-        leaves = [read_leaf(leaf) for leaf in group.iterfind("*[@class='leaf']")]
-        yield int(group.get("data-warmth")), leaves
+import printed
 
 
 def side(a, b, p):
@@ -51,10 +27,11 @@ def is_inside(p, edges):
 
 def check_geometry(leaves):
     lines = []
-    for outline, twigs in leaves:
-        edges = list(zip(outline, outline[1:] + outline[:1]))
-        assert all(is_inside(end, edges) for twig in twigs for end in twig)
-        lines += edges + twigs
+    for leaf in leaves:
+        edges = list(zip(leaf.outline, leaf.outline[1:] + leaf.outline[:1]))
+        assert all(is_inside(end, edges) for twig in leaf.twigs for end in twig)
+        assert all(sprig.ink == printed.INKS[sprig.title.split(",")[0]] for sprig in leaf.sprigs)
+        lines += edges + leaf.twigs
 
     # Only lines that overlap from left to right can cross.
     lines.sort(key=min)
@@ -64,15 +41,15 @@ def check_geometry(leaves):
 
 
 def check(rules, seeds):
-    crocks = sorted(crock for seed in seeds for crock in cabbages(f"--seed={seed}", *rules))
+    crocks = sorted(crock for seed in seeds for crock in printed.cabbages(printed.run(seed, rules)))
     assert len(crocks) == 5 * len(seeds)
     for (less, paler), (more, riper) in zip(crocks, crocks[1:]):
         assert less < more or paler == riper
-        for (outline, few), (same_outline, many) in zip(paler, riper):
-            assert outline == same_outline and set(few) <= set(many)
+        for few, many in zip(paler, riper, strict=True):
+            assert few.outline == many.outline and set(few.sprigs) <= set(many.sprigs)
 
-    check_geometry(crocks[-1][1])
-    return [(warmth, sum(len(twigs) for _, twigs in leaves)) for warmth, leaves in crocks]
+    check_geometry(crocks[-1].leaves)
+    return [(warmth, sum(len(leaf.twigs) for leaf in leaves)) for warmth, leaves in crocks]
 
 
 assert cross(((0, 0), (2, 2)), ((0, 2), (2, 0))) and not cross(((0, 0), (1, 1)), ((1, 1), (2, 2)))
@@ -82,5 +59,5 @@ assert len({warmth for warmth, _ in usual}) < len(usual), "no two crocks tied"
 assert usual[0][1] < 150 and usual[-1][1] > 2500, "from bare ribs to lace"
 
 for rule in ["FX", "F[+FX][-FX]", "F" + "+X" * 18, "F+++F+++F+++F+++FX", "F[++FX][--FX]" * 8]:
-    odd = check([f"--{microbe}={rule}" for microbe in ("fork", "curl", "feather")], [1, 2])
+    odd = check([rule] * 3, [1, 2])
     assert odd[-1][1] > odd[0][1]

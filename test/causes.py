@@ -1,0 +1,135 @@
+#!/usr/bin/env python3
+"""Traces every printed twig to its picture in the margin, and that picture to its rule (rule 5).
+
+Points are complex numbers here, so that one product turns and scales a picture.
+"""
+import cmath
+import math
+from typing import NamedTuple
+
+import printed
+from printed import INKS, MICROBES, STRAW, SVG
+
+
+class Picture(NamedTuple):
+    twigs: list  # Each is (root, tip), and the first root is the bud that's rewritten.
+    buds: list   # Each is (joint, heading).
+
+
+def draw(rule):
+    """What README.md says that a rule's symbols mean."""
+    at, turns, stride, saved, picture = 0j, 0, 1.0, [], Picture([], [])
+    for symbol in rule:
+        heading = cmath.rect(1, math.radians(20 * (turns % 18)))
+        if symbol == "F":
+            picture.twigs.append((at, at + stride * heading))
+            at += stride * heading
+        elif symbol == "X" and (at, heading) not in picture.buds:
+            picture.buds.append((at, heading))
+        elif symbol in "+-":
+            turns += 1 if symbol == "+" else -1
+        elif symbol == "<":
+            stride *= 0.8
+        elif symbol == "[":
+            saved.append((at, turns, stride))
+        elif symbol == "]":
+            at, turns, stride = saved.pop()
+    return picture
+
+
+def as_complex(twigs):
+    return [(complex(*root), complex(*tip)) for root, tip in twigs]
+
+
+def fits(model, twigs, slack):
+    """Each way to move, turn, scale and perhaps mirror the model's twigs onto these."""
+    if len(model) != len(twigs):
+        return []
+    far = max(range(len(model)), key=lambda at: abs(model[at][1] - model[0][0]))
+    ways = []
+    for flip in (lambda v: v, complex.conjugate):
+        turn = (twigs[far][1] - twigs[0][0]) / flip(model[far][1] - model[0][0])
+
+        def place(point, flip=flip, turn=turn):
+            return twigs[0][0] + turn * flip(point - model[0][0])
+
+        ends = zip(sum(model, ()), sum(twigs, ()))
+        if all(abs(place(wanted) - found) <= slack for wanted, found in ends):
+            ways.append(place)
+    return ways
+
+
+def seed_center(path):
+    corners = [complex(*corner) for corner in printed.shape(path)[1:]]
+    return sum(corners) / len(corners)
+
+
+def shows_buds(model, place, seeds):
+    """A bud is drawn as a seed, 8.5 from its joint in the direction that it will grow."""
+    if len(seeds) != len(model.buds):
+        return False
+    for (joint, heading), seed in zip(model.buds, seeds):
+        toward = place(joint + heading) - place(joint)
+        if abs(place(joint) + 8.5 * toward / abs(toward) - seed) > 0.3:
+            return False
+    return True
+
+
+def read_margin(sheet, rules):
+    """Checks each microbe's picture against its rule, and returns its twigs as they're carved."""
+    pictures = {}
+    groups = sheet.findall(".//*[@class='rule']")
+    for microbe, rule, group in zip(MICROBES, rules, groups, strict=True):
+        assert group.find(SVG + "title").text == f"{microbe}: X becomes {rule}"
+        paths = group.findall(SVG + "path")
+        twigs = as_complex(printed.shape(p) for p in paths if p.get("stroke") == INKS[microbe])
+
+        # The first seed is the "before" of the picture.
+        _, *seeds = [seed_center(path) for path in paths if path.get("fill") == STRAW]
+        model = draw(rule)
+        ways = fits(model.twigs, twigs, slack=0.2)
+        assert ways, f"the margin's {microbe} isn't {rule}"
+        assert any(shows_buds(model, place, seeds) for place in ways), f"the buds of {rule}"
+        assert max(abs(tip - twigs[0][0]) for _, tip in twigs) > 60, f"{rule} is too small to read"
+        pictures[microbe] = twigs
+    return pictures
+
+
+def check_copies(leaf, pictures):
+    for sprig in leaf.sprigs:
+        cause = sprig.title.split(",")[0]
+        assert sprig.ink == INKS[cause], sprig
+        if cause != "rib":
+            # A sprig is written last twig first. Both it and the margin are rounded.
+            twigs = as_complex(reversed(sprig.twigs))
+            reach = max(abs(tip - twigs[0][0]) for _, tip in twigs)
+            assert fits(pictures[cause], twigs, slack=1.5 + reach / 500), sprig
+
+
+def check(seed, rules, options):
+    sheet = printed.run(seed, options)
+    pictures = read_margin(sheet, rules)
+    cabbages = printed.cabbages(sheet)
+    assert {sprig.ink for sprig in max(cabbages).sprigs} == set(INKS.values()), rules
+    for cabbage in cabbages:
+        for leaf in cabbage.leaves:
+            check_copies(leaf, pictures)
+
+
+assert fits(draw("F+F").twigs, draw("+++<F-F").twigs, slack=0.001)
+assert not fits(draw("F+F").twigs, draw("F++F").twigs, slack=0.1)
+
+USUAL = [
+    "F[+++X][---X]F[++F[++X]-FX][--F[--X]+FX]",
+    "F[---X]F+[---X]F++[----X]<F++[----X]F+++<F+++<F+++<F+++<F",
+    "F[++F][--F]F[++<FX][--<FX]<F[++<F][--<F]<FX",
+]
+for seed in [1, 2, 3]:
+    check(seed, USUAL, options=[])
+
+for odd in [
+    ["F[+FX][-FX]", "F[--X]F+++F+++F+++<F", "XFXX"],
+    ["+++++++++FX", "[++FX][--F<F]", "F F - - X"],
+    ["F" + "+X" * 19, "F+++F+++F+++F+++FX", "F[++F][--F]" * 6],
+]:
+    check(1, odd, options=odd)

@@ -1,0 +1,72 @@
+"""Runs the built program and reads its SVG back, for the scripts beside this file."""
+import os
+import subprocess
+import xml.etree.ElementTree as xml
+from typing import NamedTuple
+
+SVG = "{http://www.w3.org/2000/svg}"
+MICROBES = ["fork", "curl", "feather"]
+INKS = {"rib": "#1d1c24", "fork": "#44702f", "curl": "#c9482a", "feather": "#24497a"}
+STRAW = "#e0a94e"
+
+
+class Sprig(NamedTuple):
+    title: str
+    ink: str
+    width: int
+    twigs: tuple  # Each is a (root, tip) pair of points.
+
+
+class Leaf(NamedTuple):
+    outline: list
+    sprigs: list
+
+    @property
+    def twigs(self):
+        return [twig for sprig in self.sprigs for twig in sprig.twigs]
+
+
+class Cabbage(NamedTuple):
+    warmth: int
+    leaves: list
+
+    @property
+    def sprigs(self):
+        return [sprig for leaf in self.leaves for sprig in leaf.sprigs]
+
+
+def run(seed, rules=()):
+    """The print's root element. `rules` is empty, or has a rule for each microbe."""
+    options = [f"--{microbe}={rule}" for microbe, rule in zip(MICROBES, rules)]
+    command = [os.environ["PROGRAM"], f"--seed={seed}", *options]
+    return xml.fromstring(subprocess.run(command, check=True, capture_output=True).stdout)
+
+
+def points(text, number=int):
+    numbers = [number(word) for word in text.split()]
+    return list(zip(numbers[::2], numbers[1::2]))
+
+
+def shape(path):
+    """The corners of a mark on the sheet."""
+    return points(path.get("d").strip("Mz"), float)
+
+
+def read_sprig(path):
+    twigs = tuple(tuple(points(part)) for part in path.get("d").split("M")[1:])
+    title = path.find(SVG + "title").text
+    return Sprig(title, path.get("stroke"), int(path.get("stroke-width")), twigs)
+
+
+def read_leaf(group):
+    outline = points(group.find(SVG + "polygon").get("points"))
+    return Leaf(outline, [read_sprig(path) for path in group.iter(SVG + "path")])
+
+
+def read_cabbage(group):
+    leaves = [read_leaf(leaf) for leaf in group.iterfind("*[@class='leaf']")]
+    return Cabbage(int(group.get("data-warmth")), leaves)
+
+
+def cabbages(sheet):
+    return [read_cabbage(group) for group in sheet.iterfind(".//*[@class='cabbage']")]
