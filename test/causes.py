@@ -1,14 +1,22 @@
 #!/usr/bin/env python3
-"""Traces every printed twig to its picture in the margin, and that picture to its rule (rule 5).
+"""Traces every printed twig to its cause: a degree-day, a bud and a picture in the margin (rule 5).
 
 Points are complex numbers here, so that one product turns and scales a picture.
 """
 import cmath
 import math
+from collections import Counter
 from typing import NamedTuple
 
 import printed
 from printed import INKS, MICROBES, STRAW, SVG
+
+USUAL = [
+    "F[+++X][---X]F[++F[++X]-FX][--F[--X]+FX]",
+    "F[---X]F+[---X]F++[----X]<F++[----X]F+++<F+++<F+++<F+++<F",
+    "F[++F][--F]F[++<FX][--<FX]<F[++<F][--<F]<FX",
+]
+TURNS = [("fork", 1, 50), ("curl", 51, 125), ("feather", 126, math.inf)]
 
 
 class Picture(NamedTuple):
@@ -106,24 +114,53 @@ def check_copies(leaf, pictures):
             assert fits(pictures[cause], twigs, slack=1.5 + reach / 500), sprig
 
 
+def check_titles(cabbage):
+    """Each microbe's titles count up from its first degree-day. Returns the days that they name."""
+    titles = [sprig.title for sprig in cabbage.sprigs if sprig.title != "rib"]
+    days = []
+    for microbe, first, last in TURNS:
+        count = sum(title.startswith(microbe) for title in titles)
+        turn = range(first, min(last, cabbage.warmth) + 1)[:count]
+        assert {f"{microbe}, degree-day {day}" for day in turn} <= set(titles), f"misnamed {microbe}s"
+        days += turn
+    assert len(days) == len(titles), f"{cabbage.warmth} degree-days bought {len(titles)} sprigs"
+    return days
+
+
+def check_buds(leaf, models):
+    """In the order of their titles, sprigs use up the buds on the rib and on earlier sprigs."""
+    ribs = sorted((sprig for sprig in leaf.sprigs if sprig.title == "rib"), key=lambda rib: rib.width)
+    buds = Counter({rib.twigs[0][1]: 2 for rib in ribs})
+    buds[ribs[0].twigs[0][1]] += 1
+    grown = [sprig for sprig in leaf.sprigs if sprig.title != "rib"]
+    for sprig in sorted(grown, key=lambda sprig: int(sprig.title.split()[-1])):
+        twigs = sprig.twigs[::-1]
+        assert buds[twigs[0][0]] > 0, f"{sprig.title} grows where there's no bud"
+        buds[twigs[0][0]] -= 1
+        model = models[sprig.title.split(",")[0]]
+        joints = dict(zip(sum(model.twigs, ()), sum(twigs, ())))
+        buds.update(joints[joint] for joint, _ in model.buds)
+
+
 def check(seed, rules, options):
     sheet = printed.run(seed, options)
     pictures = read_margin(sheet, rules)
     cabbages = printed.cabbages(sheet)
     assert {sprig.ink for sprig in max(cabbages).sprigs} == set(INKS.values()), rules
+    models = {microbe: draw(rule) for microbe, rule in zip(MICROBES, rules)}
     for cabbage in cabbages:
+        days = check_titles(cabbage)
+        if rules == USUAL:
+            # These rules have room for at least 330 sprigs, so no degree-day goes unspent till then.
+            assert days[:330] == list(range(1, min(cabbage.warmth, 330) + 1))
         for leaf in cabbage.leaves:
             check_copies(leaf, pictures)
+            check_buds(leaf, models)
 
 
 assert fits(draw("F+F").twigs, draw("+++<F-F").twigs, slack=0.001)
 assert not fits(draw("F+F").twigs, draw("F++F").twigs, slack=0.1)
 
-USUAL = [
-    "F[+++X][---X]F[++F[++X]-FX][--F[--X]+FX]",
-    "F[---X]F+[---X]F++[----X]<F++[----X]F+++<F+++<F+++<F+++<F",
-    "F[++F][--F]F[++<FX][--<FX]<F[++<F][--<F]<FX",
-]
 for seed in [1, 2, 3]:
     check(seed, USUAL, options=[])
 
