@@ -85,3 +85,8 @@ test "every letter, digit and rule symbol has a glyph of whole points" {
     expect glyph(symbol).words().all(run => run.size >= 4 and run.size % 2 == 0)
   }
 }
+
+test "no two symbols have the same glyph" {
+  symbols = "ABCDEFGHIJKLMNOPQRSTUVWXYZ0123456789+-<[],"
+  expect Set.of(symbols.char_list().map(symbol => "{glyph(symbol)}")).size == symbols.size
+}

@@ -1,3 +1,7 @@
+import ./block { Ink }
+import ./grammar { Microbe, Rule }
+import ./plane { Vec }
+
 // Each cabbage's markup from its first leaf on, which leaves out where it sits, with its warmth.
 fn cabbages(svg: Str) -> List<(Int, Text)> {
   svg.split_text("<g class=\"cabbage\" data-warmth=\"").list()[1..].map(part => {
@@ -42,4 +46,103 @@ test "over several winters, equal warmth prints equal veins, and more prints all
   }
 
   expect ties > 0
+}
+
+// A filled shape with four corners, such as a tag or one cut of a letter.
+data Quad { color: Text, corners: List<Vec> }
+
+fn attribute(markup: Str, name: Str) -> Str? { (try markup.cut_text(" {name}=\"").1).cut('"').0 }
+
+fn points(text: Str) -> List<Vec> {
+  numbers = text.words().map(word => word.to_float() else panic("a coordinate is a number"))
+  numbers.chunks(2).map(pair => xy(pair[0], pair[1]))
+}
+
+fn quads(markup: Str) -> List<Quad> {
+  markup.lines().filter_map(line => {
+    path = try (try attribute(line, "d")).strip_suffix("z")
+    if path.count(" ") != 7 { return none }
+    Quad { color: try attribute(line, "fill"), corners: points(path[1..]) }
+  })
+}
+
+fn Quad.holds(self, point: Vec) -> Bool {
+  @corners[0].x < point.x < @corners[2].x and @corners[0].y < point.y < @corners[2].y
+}
+
+// The corners of all the cuts in one ink that lie wholly on a panel.
+fn cuts_on(panel: Quad, ink: Ink, marks: [Quad]) -> List<Vec> {
+  marks
+    .filter(mark => mark.color == ink.color and mark.corners.all(corner => panel.holds(corner)))
+    .flat_map(mark => mark.corners)
+}
+
+fn span(corners: [Vec]) -> F64 {
+  xs = corners.map(corner => corner.x)
+  (xs.max() else panic("no cuts")) - (xs.min() else panic("no cuts"))
+}
+
+fn lettered(words: Str) -> List<Vec> {
+  var block = Block.new()
+  carve_text(edit block, :soot, words, xy(0.0, 0.0), 800.0)
+  quads(block.svg(1.0, 1.0, "")).flat_map(quad => quad.corners)
+}
+
+// Whether the cuts are these words, wherever they stand and at whatever size.
+fn spells(cuts: [Vec], words: Str) -> Bool {
+  model = lettered(words)
+  if cuts.size != model.size { return false }
+  scale = span(cuts) / span(model)
+  every i, cut in cuts {
+    (cut - cuts[0] - (model[i] - model[0]).scale(scale)).length() < 0.3
+  }
+}
+
+expect spells(lettered("5 forks").map(v => v.scale(0.01) + xy(7.0, 9.0)), "5 forks")
+expect not spells(lettered("6 forks").map(v => v.scale(0.01)), "9 forks")
+
+fn counted(count: Int, noun: Str) -> Text {
+  "{count} {noun}" + if count == 1 { "" } else { "s" }
+}
+
+test "the tag under each crock gives its own warmth, and the sprigs that are printed in it" {
+  // The second fork leaves no buds, so the later microbes run out of them.
+  rules = Rules { ..Rules.usual(), fork: Rule.parse(each(Microbe.fork.usual_rule, "F[+F][-F]")) }
+  crocks = make(each(1, 2), rules).split_text("<g class=\"cabbage\"").list()[1..].map(c => "{c}")
+  expect crocks.size == 5
+  for crock in crocks {
+    warmth = attribute(crock, "data-warmth")?.to_int() else panic("a cabbage has a warmth")
+    transform = attribute(crock, "transform") else panic("a cabbage has a place")
+    foot = points(transform.trim_prefix("translate(").cut(')').0)[0]
+    marks = quads(crock)
+    tag = marks.first_where(mark => mark.color == Ink.paper.color) else panic("no tag")
+    expect tag.holds(foot + xy(0.0, 75.0))
+    expect spells(cuts_on(tag, :soot, marks), counted(warmth, "degree-day"))
+    for (name, ink) in [("fork", Ink.pine), ("curl", Ink.persimmon), ("feather", Ink.indigo)] {
+      expect spells(cuts_on(tag, ink, marks), counted(crock.count("<title>{name}, "), name))
+    }
+  }
+}
+
+test "each panel in the margin spells its microbe, its first degree-day and its rule" {
+  rules = Rules { fork: Rule.parse("F[+FX]"), curl: Rule.parse("F-<FX"), feather: Rule.parse("XF") }
+  marks = quads(make(1, rules)).filter(mark => mark.corners.all(v => v.y > sheet.bottom))
+  panels = marks.filter(mark => mark.color == Ink.paper.color and span(mark.corners) > 100.0)
+  expect panels.size == 3
+  for i, (ink, label, rule) in [
+    (Ink.pine, ["fork", "fresh brine", "from degree-day", "1"], "F[+FX]"),
+    (Ink.persimmon, ["curl", "tart brine", "from degree-day", "51"], "F-<FX"),
+    (Ink.indigo, ["feather", "sour brine", "from degree-day", "126"], "XF"),
+  ] {
+    // The first shape in the microbe's ink is the plate that its label is cut from.
+    expect spells(cuts_on(panels[i], ink, marks)[4..], rule)
+    var unread = cuts_on(panels[i], :paper, marks)
+    for line in label {
+      rest = unread.split_off(lettered(line).size)
+      expect spells(unread, line)
+      unread = rest
+    }
+
+    expect unread.is_empty()
+  }
 }
