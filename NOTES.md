@@ -17,6 +17,7 @@
 
 ## Other rules
 - The lids are 32, 4, 66, 4 and 49 cm down. The wind drifts snow over one of the two shallowest.
+- The drift is always deep enough for its crock to get at least 200 degree-days.
 - A crock's warmth is measured at its lid over 120 days, and rounded to whole degree-days.
 - Degree-days 1 to 50 buy forks, 51 to 125 buy curls, and the rest buy feathers.
 - A microbe offers its largest sprig to every bud, oldest first, and then smaller ones. If even its

@@ -12,6 +12,7 @@ const day_count = 120
 const deep_temperature = 7.0
 const damping_depth = 84.0
 const snow_insulation = 1.8  // How much earth a centimeter of snow is worth.
+const lace_warmth = 200      // Enough to fill a cabbage with the usual rules' lace.
 
 // `depth` is that of the lid, where the cold gets in.
 pub data Site { x: F64, depth: Int }
@@ -43,6 +44,9 @@ pub type Winter {
 }
 
 pub fn Winter.new(seed: Int) -> Winter {
+  // Every winter has a snug crock beneath its drift.
+  claim result.warmth_at(sites[result.wind.drift_site]) >= 200
+
   var rng = random.new(seed)
   wind = if rng.chance(0.5) { Wind.west } else { Wind.east }
   midwinter = between(edit rng, -10.5, -7.2)
@@ -63,13 +67,17 @@ pub fn Winter.new(seed: Int) -> Winter {
     days.push(Day { air: 1.5 + season * (midwinter - 1.5 + weather), fallen })
   }
 
-  Winter {
+  var winter = Winter {
     days,
     wind,
     level_snow: between(edit rng, 7.0, 12.0),
     drift_height: between(edit rng, 44.0, 50.0),
     ripple_phase: tau * rng.float(),
   }
+
+  // A few winters in a million are so hard that the drift has to be deeper.
+  while winter.warmth_at(sites[wind.drift_site]) < lace_warmth { winter.drift_height += 1.0 }
+  winter
 }
 
 // How deep the snow lies at the winter's end. The drift is steeper on its sheltered side.

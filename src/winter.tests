@@ -21,6 +21,8 @@ test "so do the first five thousand" {
   for seed in 0..5000 { expect_the_story(seed) }
 }
 
+test "so do the hardest of the first million" { expect_the_story(each(179_480, 210_679, 616_139)) }
+
 test "more earth or snow never makes a crock colder" (
   seed: Int,
   earth: Centimeters,

@@ -79,4 +79,5 @@ def check(seed):
     return crocks.index(buried)
 
 
-assert {check(seed) for seed in [*range(30), -(2**63), 2**63 - 1]} == {1, 3}, "both winds blow"
+HARDEST = 210_679  # Of the first million winters.
+assert {check(seed) for seed in [*range(30), HARDEST, -(2**63), 2**63 - 1]} == {1, 3}, "both winds"
