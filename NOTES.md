@@ -22,6 +22,9 @@
 - Degree-days 1 to 50 buy forks, 51 to 125 buy curls, and the rest buy feathers.
 - A microbe offers its largest sprig to every bud, oldest first, and then smaller ones. If even its
   smallest has no room, the rest of its degree-days buy nothing, as the crock's tally shows.
+- Rules 3 and 4 go for the ink too. Two twigs' inks may touch only if they're joined within six
+  widths of where they come closest, and no ink shows beyond the line around its leaf. A sprig
+  that would break this is inked half as wide, and if that's not enough, it has no room.
 - The ribs cost no warmth, and are printed in black.
 - A rule is refused, with exit code 2, if it has an unknown symbol, unmatched brackets, no twig, or
   twigs that cross each other. Spaces in a rule are ignored.

@@ -4,6 +4,7 @@ import math { pi }
 import ./block { Block, Ink }
 import ./grammar { Microbe }
 import ./head { grid_scale, surface }
+import ./ink { edge_width }
 import ./leaves { Leaf, Twig, Warmth }
 import ./plane { Vec, sample, xy }
 
@@ -61,7 +62,7 @@ fn carve_leaf(edit block: Block, leaf: Leaf, warmth: Warmth) {
   edge = leaf.outline.map(side => "{side.root.x} {side.root.y}").join(" ")
   block.add("<g class=\"leaf\" fill=\"none\" transform=\"scale({1.0 / grid_scale})\">\n")
   block.add(
-    "<polygon fill=\"{Ink.paper.color}\" stroke=\"{Ink.soot.color}\" stroke-width=\"44\" points=\"{edge}\"/>\n"
+    "<polygon fill=\"{Ink.paper.color}\" stroke=\"{Ink.soot.color}\" stroke-width=\"{edge_width}\" points=\"{edge}\"/>\n"
   )
 
   // Older veins are printed last, so that each sprig tucks under its parent.

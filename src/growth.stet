@@ -96,10 +96,13 @@ fn Growth.rewrite(edit self, bud: Bud, microbe: Microbe, rule: Rule, reach: F64)
 
       if not has_room { continue }
 
-      sprig = lines.map(line => Twig { line, width, cause: microbe, ripeness: @spent + 1 })
-      if @leaves[bud.leaf].add(sprig) {
-        @spent += 1
-        return buds_of(rule, pose, lines, bud.leaf)
+      // A sprig whose ink would run together is tried again with a finer line.
+      for inked in [width, width / 2] {
+        sprig = lines.map(line => Twig { line, width: inked, cause: microbe, ripeness: @spent + 1 })
+        if @leaves[bud.leaf].add(sprig) {
+          @spent += 1
+          return buds_of(rule, pose, lines, bud.leaf)
+        }
       }
     }
   }
@@ -119,7 +122,7 @@ fn buds_of(rule: Rule, pose: Pose, lines: [Segment], leaf: Size) -> List<Bud> {
 }
 
 // An edge or an older vein, and how far a new twig has to stay from it for paper to show between
-// them. This is for the eye. It's the leaf that rules out crossings.
+// them. This is for the eye. It's the leaf that rules out crossings and smudges.
 data Neighbor { line: Segment, gap: F64 }
 
 fn neighbors_of(leaf: Leaf, bud: Bud, reach: F64, width: Int) -> List<Neighbor> {

@@ -1,5 +1,6 @@
 // A leaf and its veins. Growth may propose any sprig, but only this module can add one.
 import ./grammar { Microbe }
+import ./ink { smudges, spills_over }
 import ./segments { Point, Segment, runs_into }
 
 // Degree-days above freezing.
@@ -31,6 +32,11 @@ pub type Leaf {
   claim every i in 0..@twigs.size {
     @twigs[i].line.root == @base or any j in 0..i { bears(@twigs[j], @twigs[i]) }
   }
+  // Both rules hold for the veins' ink too.
+  claim every i in 0..@twigs.size { not smudges(@twigs[i], @twigs[..i]) }
+  claim every twig in @twigs {
+    every edge in @outline { not spills_over(twig, edge) }
+  }
 
 pub fn Leaf.new(take outline: List<Segment>, base: Point) -> Leaf {
   Leaf { outline, base, twigs: [] }
@@ -41,9 +47,10 @@ fn bears(parent: Twig, child: Twig) -> Bool {
 }
 
 fn Leaf.accepts(self, twig: Twig) -> Bool {
-  @outline.all(edge => not runs_into(twig.line, edge))
+  @outline.all(edge => not runs_into(twig.line, edge) and not spills_over(twig, edge))
     and @twigs.all(other => not runs_into(twig.line, other.line))
     and (twig.line.root == @base or @twigs.any(parent => bears(parent, twig)))
+    and not smudges(twig, @twigs)
 }
 
 // Adds the whole sprig, or returns false and adds none of it.

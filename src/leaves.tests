@@ -30,3 +30,27 @@ test "one bad twig keeps out its whole sprig" {
   expect not leaf.add([twig(50, 50, 70, 30, 3), bad])
   expect leaf.twigs == square_leaf().twigs
 }
+
+fn inked(width: Int, twigs: [Twig]) -> List<Twig> { twigs.map(thin => Twig { ..thin, width }) }
+
+test "a sprig is kept out if it's inked so widely that it would run into a vein" {
+  // It goes up a little, over by 4, and back down beside the rib.
+  hook = [twig(50, 50, 50, 60), twig(50, 60, 54, 60), twig(54, 60, 54, 20)]
+  var leaf = square_leaf()
+  expect not leaf.add(inked(8, hook))  // It touches the rib.
+  expect not leaf.add(inked(5, [twig(50, 50, 50, 90), twig(50, 90, 54, 90), twig(54, 90, 54, 55)]))
+  expect leaf.add(inked(4, hook))
+}
+
+test "inks may touch where twigs part at 20 degrees, but not at 10" {
+  var leaf = square_leaf()
+  expect not leaf.add(inked(4, [twig(50, 50, 50, 90), twig(50, 50, 53, 67)]))
+  expect leaf.add(inked(4, [twig(50, 50, 50, 90), twig(50, 50, 54, 61)]))
+}
+
+test "ink may run into the edge's line, but not out the other side" {
+  // The twig ends 10 from the edge, whose line reaches 22 further.
+  var leaf = square_leaf()
+  expect not leaf.add(inked(65, [twig(50, 50, 50, 90)]))
+  expect leaf.add(inked(64, [twig(50, 50, 50, 90)]))
+}

@@ -16,12 +16,16 @@ pub fn sample(steps: Int, curve: fn(F64) -> Vec) -> List<Vec> {
   List.filled_by(steps + 1, step => curve(F64(step) / F64(steps)))
 }
 
-// The distance from `point` to the nearest point between `from` and `to`.
-pub fn distance_to_line(point: Vec, from: Vec, to: Vec) -> F64 {
+// The point between `from` and `to` that's nearest to `point`.
+pub fn nearest_on_line(point: Vec, from: Vec, to: Vec) -> Vec {
   along = to - from
-  if along.length_squared() == 0.0 { return (point - from).length() }
+  if along.length_squared() == 0.0 { return from }
   share = ((point - from).dot(along) / along.length_squared()).clamp(0.0, 1.0)
-  (point - from.mix(to, share)).length()
+  from.mix(to, share)
+}
+
+pub fn distance_to_line(point: Vec, from: Vec, to: Vec) -> F64 {
+  (point - nearest_on_line(point, from, to)).length()
 }
 
 expect distance_to_line(xy(2.0, 3.0), xy(0.0, 0.0), xy(4.0, 0.0)) == 3.0

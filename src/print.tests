@@ -17,6 +17,25 @@ test "each crock shows the cabbage for the warmth at its own site" {
     == sites.map(site => Int(winter.warmth_at(site)))
 }
 
+// Each twig in a cabbage's markup, as its width and its ends.
+fn printed_twigs(markup: Str) -> List<Text> {
+  markup.lines().filter(line => line.starts_with("<path ")).flat_map(line => {
+    width = attribute(line, "stroke-width") else panic("a sprig has a width")
+    path = attribute(line, "d") else panic("a sprig has twigs")
+    path[1..].split('M').map(ends => "{width}: {ends}")
+  })
+}
+
+test "each crock shows just the twigs that its own warmth grows, at the width that was checked" {
+  for (warmth, markup) in cabbages(make(1, Rules.usual())) {
+    grown = growth.ripen(Rules.usual(), warmth).flat_map(leaf => leaf.twigs).map(twig => {
+      "{twig.width}: {twig.line.root.x} {twig.line.root.y} {twig.line.tip.x} {twig.line.tip.y}"
+    })
+
+    expect printed_twigs(markup).sorted() == grown.sorted()
+  }
+}
+
 // A later winter in which some crock gets just the warmth that the first crock got in winter 1.
 fn seed_with_a_tie() -> Int {
   wanted = Winter.new(1).warmth_at(sites[0])

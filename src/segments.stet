@@ -15,6 +15,8 @@ fn nearest_coordinate(value: F64) -> Coordinate {
   value.round().to_int(-1_000_000, 1_000_000) else panic("nothing is drawn off the grid")
 }
 
+pub fn Segment.length(self) -> F64 { (@tip.vec() - @root.vec()).length() }
+
 // The gap between the boxes around two segments, which are at least that far apart.
 pub fn Segment.box_gap(self, other: Segment) -> Int {
   max(
