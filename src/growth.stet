@@ -34,47 +34,67 @@ const breathing_room = 0.7 * grid_scale        // The paper that shows between t
 // The sine of the narrowest angle at which a fine twig leaves its parent.
 const least_spread = 0.75
 
-type Growth { leaves: List<Leaf>, buds: List<Bud>, budget: Warmth, spent: Warmth = 0 }
+// A cabbage after `day` degree-days. It isn't told how many more there will be, so that can't steer
+// it, and equal warmth grows the same veins in any winter.
+type Growth { leaves: List<Leaf>, day: Warmth = 0, round: Round }
 
-// Returns the cabbage's leaves, with all that `budget` buys. The budget only says when to stop, and
-// mustn't steer the growth, or equal warmth would grow different veins in different winters.
-pub fn ripen(rules: Rules, budget: Warmth) -> List<Leaf> {
+// A microbe's turn is made of rounds of ever smaller sprigs. Each round offers every bud a rewrite,
+// oldest first.
+type Round {
+  reach: F64,
+  unoffered: Deque<Bud> = Deque(),
+  waiting: List<Bud> = [],  // These had no room, and wait for a later round.
+  fresh: List<Bud> = [],    // These are on this round's sprigs.
+  has_grown: Bool = false,
+}
+
+// Begins another round, with all the buds that are left.
+fn Round.restart(edit self, reach: F64) {
+  for bud in reverse @waiting { @unoffered.push_front(bud) }
+  for bud in @fresh { @unoffered.push_back(bud) }
+  @waiting.clear()
+  @fresh.clear()
+  (@reach, @has_grown) = (reach, false)
+}
+
+// Returns the next bud to offer a rewrite, or none once even the smallest sprig has found no room.
+fn Round.next_bud(edit self, microbe: Microbe) -> Bud? {
+  (_, smallest) = reaches(microbe)
+  while @unoffered.is_empty() and (@has_grown or @reach > smallest) {
+    @restart(max(@reach * shrink_per_round, smallest))
+  }
+
+  @unoffered.pop_front()
+}
+
+fn Growth.new() -> Growth {
   Head { leaves, buds } = Head.new()
-  var growth = Growth { leaves, buds, budget }
-  for microbe in Microbe.all { growth.ferment(microbe, rules.of(microbe)) }
+  var round = Round { reach: 0.0, fresh: buds }
+  round.restart(reaches(:fork).0)
+  Growth { leaves, round }
+}
+
+// Returns the cabbage's leaves, with all that `budget` buys.
+pub fn ripen(rules: Rules, budget: Warmth) -> List<Leaf> {
+  var growth = Growth.new()
+  for _ in 0..budget { growth.pass_day(rules) }
   growth.leaves
 }
 
-fn Growth.can_pay(self, microbe: Microbe) -> Bool {
-  @spent < @budget and microbe_at(@spent + 1) == microbe
-}
-
-// Gives a microbe its turn, as rounds of ever smaller sprigs. The turn ends when the warmth runs
-// out, when the brine is too sour for it, or when even its smallest sprig finds no room.
-fn Growth.ferment(edit self, microbe: Microbe, rule: Rule) {
-  @spent = max(@spent, takes_over_after(microbe))
-  (largest, smallest) = reaches(microbe)
-  var reach = largest
-  while @can_pay(microbe) {
-    spent_before = @spent
-    @round(microbe, rule, reach * grid_scale)
-    if reach == smallest and @spent == spent_before { return }
-    reach = max(reach * shrink_per_round, smallest)
-  }
-}
-
-// Offers each bud a rewrite, oldest first. One without room waits for a later round.
-fn Growth.round(edit self, microbe: Microbe, rule: Rule, reach: F64) {
-  var waiting = List<Bud>(), fresh = List<Bud>()
-  for bud in replace(edit @buds, []) {
-    if @can_pay(microbe) and @rewrite(bud, microbe, rule, reach) is some(buds) {
-      fresh.append(buds)
-    } else {
-      waiting.push(bud)
+// Spends one more degree-day, on the first bud that has room for the ruling microbe's sprig.
+fn Growth.pass_day(edit self, rules: Rules) {
+  microbe = microbe_at(@day + 1)
+  if microbe != microbe_at(@day) { @round.restart(reaches(microbe).0) }
+  @day += 1
+  while @round.next_bud(microbe) is some(bud) {
+    if @rewrite(bud, microbe, rules.of(microbe), @round.reach * grid_scale) is some(buds) {
+      @round.fresh.append(buds)
+      @round.has_grown = true
+      return
     }
-  }
 
-  @buds = waiting + fresh
+    @round.waiting.push(bud)
+  }
 }
 
 // Grows a whole sprig from the bud and returns its buds, or returns none if there's no room.
@@ -98,11 +118,8 @@ fn Growth.rewrite(edit self, bud: Bud, microbe: Microbe, rule: Rule, reach: F64)
 
       // A sprig whose ink would run together is tried again with a finer line.
       for inked in [width, width / 2] {
-        sprig = lines.map(line => Twig { line, width: inked, cause: microbe, ripeness: @spent + 1 })
-        if @leaves[bud.leaf].add(sprig) {
-          @spent += 1
-          return buds_of(rule, pose, lines, bud.leaf)
-        }
+        sprig = lines.map(line => Twig { line, width: inked, cause: microbe, ripeness: @day })
+        if @leaves[bud.leaf].add(sprig) { return buds_of(rule, pose, lines, bud.leaf) }
       }
     }
   }
