@@ -6,6 +6,8 @@ import ./leaves { Leaf, Twig, Warmth }
 import ./plane { Vec, direction, distance_to_line }
 import ./segments { Segment }
 
+part history
+
 // Each degree-day buys one rewrite, and sours the brine. A microbe has the crock once the warmth
 // is past this much, until the next takes over.
 pub table takes_over_after(microbe: Microbe) -> Warmth {
@@ -68,6 +70,11 @@ fn Round.next_bud(edit self, microbe: Microbe) -> Bud? {
 }
 
 fn Growth.new() -> Growth {
+  claim result.day == 0
+  claim every leaf in result.leaves {
+    every twig in leaf.twigs { twig.ripeness == 0 and twig.cause is none }
+  }
+
   Head { leaves, buds } = Head.new()
   var round = Round { reach: 0.0, fresh: buds }
   round.restart(reaches(:fork).0)
@@ -76,17 +83,29 @@ fn Growth.new() -> Growth {
 
 // Returns the cabbage's leaves, with all that `budget` buys.
 pub fn ripen(rules: Rules, budget: Warmth) -> List<Leaf> {
+  claim growth_after(rules, budget) is some(growth) and result == growth.leaves
+
   var growth = Growth.new()
-  for _ in 0..budget { growth.pass_day(rules) }
+  for day in 0..budget {
+    invariant growth_after(rules, day) is some(expected) and identical(growth, expected)
+
+    growth.pass_day(rules)
+  }
+
   growth.leaves
 }
 
 // Spends one more degree-day, on the first bud that has room for the ruling microbe's sprig.
 fn Growth.pass_day(edit self, rules: Rules) {
+  claim @day == old @day + 1
+  claim only_gains(old @leaves, @leaves, @day, microbe_at(@day))
+
   microbe = microbe_at(@day + 1)
   if microbe != microbe_at(@day) { @round.restart(reaches(microbe).0) }
   @day += 1
   while @round.next_bud(microbe) is some(bud) {
+    invariant @leaves == old @leaves and @day == old @day + 1
+
     if @rewrite(bud, microbe, rules.of(microbe), @round.reach * grid_scale) is some(buds) {
       @round.fresh.append(buds)
       @round.has_grown = true
@@ -99,6 +118,9 @@ fn Growth.pass_day(edit self, rules: Rules) {
 
 // Grows a whole sprig from the bud and returns its buds, or returns none if there's no room.
 fn Growth.rewrite(edit self, bud: Bud, microbe: Microbe, rule: Rule, reach: F64) -> List<Bud>? {
+  claim @day == old @day and only_gains(old @leaves, @leaves, @day, microbe)
+  claim if result is none { @leaves == old @leaves }
+
   width = (24.0 + reach / 34.0).round().to_int() else panic("a reach is finite")
   neighbors = neighbors_of(@leaves[bud.leaf], bud, reach, width)
   for lean in leans {

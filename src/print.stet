@@ -27,6 +27,11 @@ pub fn make(seed: Int, rules: Rules) -> Text {
 }
 
 fn carve_yard(seed: Int, rules: Rules) -> Block {
+  // A crock's cabbage is cut from a growth that got at least as far as the crock's own warmth.
+  claim before carve_crock(_, crock, shown, _) {
+    last growth.ripen(_, budget) returned grown and shown == grown and crock.warmth <= budget
+  }
+
   winter = Winter.new(seed)
   warmest = sites.map(site => winter.warmth_at(site)).max() else panic("the yard has crocks")
   leaves = growth.ripen(rules, warmest)
