@@ -32,6 +32,26 @@ pub proof fn riper_in_any_winter(
   equal_warmth_equal_veins(rules, less, one, other)
 }
 
+// Rule 5. Every twig is a rib, or was made by the microbe that had the brine on its degree-day.
+pub proof fn microbes_take_turns(rules: Rules, budget: Warmth) {
+  claim if ripen(rules, budget) returns leaves {
+    every leaf in leaves {
+      every twig in leaf.twigs { twig.ripeness <= budget and is_in_turn(twig) }
+    }
+  }
+
+  stays_in_turn(rules, budget)
+}
+
+spec fn is_in_turn(twig: Twig) -> Bool {
+  match twig.cause {
+    none => twig.ripeness == 0
+    some(:fork) => 1 <= twig.ripeness <= 50
+    some(:curl) => 51 <= twig.ripeness <= 125
+    some(:feather) => 126 <= twig.ripeness
+  }
+}
+
 // The growth after this many degree-days, or none if it would never get there.
 spec fn growth_after(rules: Rules, days: Int) -> Growth? {
   decreases days
@@ -98,5 +118,22 @@ proof fn past_is_kept(rules: Rules, less: Warmth, more: Warmth) {
     } by {
       later_twigs_are_hidden(eve.leaves[i].twigs, leaf.twigs, less)
     }
+  }
+}
+
+proof fn stays_in_turn(rules: Rules, days: Warmth) {
+  decreases days
+  claim if growth_after(rules, days) is some(growth) {
+    every leaf in growth.leaves {
+      every twig in leaf.twigs { twig.ripeness <= days and is_in_turn(twig) }
+    }
+  }
+
+  if days > 0
+      and growth_after(rules, days) is some(later)
+      and growth_after(rules, days - 1) is some(eve) {
+    stays_in_turn(rules, days - 1)
+    counts_days(rules, days)
+    prove only_gains(eve.leaves, later.leaves, days, microbe_at(days))
   }
 }
