@@ -72,7 +72,7 @@ fn ribbed_leaf(index: Size) -> Leaf {
     Twig { line, width: 240 - 10 * joint, cause: none, ripeness: 0 }
   })
 
-  var leaf = Leaf.new(outline(index), rib_joint(index, 0))
+  var leaf = Leaf.new(outline(index), rib_joint(index, 0)) else panic("a rib starts in its leaf")
   if not leaf.add(rib) { panic("a rib fits its leaf") }
   leaf
 }

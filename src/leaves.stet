@@ -1,6 +1,7 @@
 // A leaf and its veins. Growth may propose any sprig, but only this module can add one.
 import ./grammar { Microbe }
 import ./ink { smudges, spills_over }
+import ./outlines { encloses, is_closed }
 import ./segments { Point, Segment, runs_into }
 
 // Degree-days above freezing.
@@ -14,12 +15,13 @@ pub data Twig {
 }
 
 // `twigs` has all that the leaf grows in the warmest crock, oldest first. The first grows from
-// `base`, which has to be inside the outline.
+// `base`.
 pub type Leaf {
   pub readonly outline: List<Segment>,
   pub readonly base: Point,
   pub readonly twigs: List<Twig>,
 }
+  claim is_closed(@outline) and encloses(@outline, @base)
   // Veins never cross.
   claim every i in 0..@twigs.size {
     every j in 0..i { not runs_into(@twigs[i].line, @twigs[j].line) }
@@ -38,7 +40,9 @@ pub type Leaf {
     every edge in @outline { not spills_over(twig, edge) }
   }
 
-pub fn Leaf.new(take outline: List<Segment>, base: Point) -> Leaf {
+// Returns none unless the outline is closed, with the base strictly inside it.
+pub fn Leaf.new(take outline: List<Segment>, base: Point) -> Leaf? {
+  if not (is_closed(outline) and encloses(outline, base)) { return none }
   Leaf { outline, base, twigs: [] }
 }
 

@@ -3,12 +3,23 @@ fn twig(x1: i16, y1: i16, x2: i16, y2: i16, ripeness: Warmth = 0) -> Twig {
   Twig { line, width: 1, cause: none, ripeness }
 }
 
+fn square() -> List<Segment> {
+  sides = [twig(0, 0, 100, 0), twig(100, 0, 100, 100), twig(100, 100, 0, 100), twig(0, 100, 0, 0)]
+  sides.map(side => side.line)
+}
+
 // A square of side 100, with a rib up the lower half of its middle.
 fn square_leaf() -> Leaf {
-  sides = [twig(0, 0, 100, 0), twig(100, 0, 100, 100), twig(100, 100, 0, 100), twig(0, 100, 0, 0)]
-  var leaf = Leaf.new(sides.map(side => side.line), Point { x: 50, y: 5 })
+  var leaf = Leaf.new(square(), Point { x: 50, y: 5 }) else panic("the base is inside")
   expect leaf.add([twig(50, 5, 50, 50)])
   leaf
+}
+
+test "a leaf needs a closed outline, with its base strictly inside" {
+  expect Leaf.new(square(), Point { x: 50, y: 1 }) is not none
+  expect Leaf.new(square(), Point { x: 50, y: each(0, -1, 100) }) is none
+  expect Leaf.new(square(), Point { x: each(-1, 0, 100), y: 50 }) is none
+  expect Leaf.new(square()[..3], Point { x: 50, y: 5 }) is none
 }
 
 test "a sprig shows once there's enough warmth" {

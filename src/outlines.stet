@@ -1,0 +1,33 @@
+// What it is for a point to be inside a leaf's outline, in exact arithmetic.
+import ./segments { Point, Segment }
+
+// Whether each edge ends where the next begins, and the last where the first does.
+pub fn is_closed(outline: [Segment]) -> Bool {
+  outline.size > 0
+    and outline[outline.size - 1].tip == outline[0].root
+    and every i in 1..outline.size { outline[i - 1].tip == outline[i].root }
+}
+
+// Whether the point is strictly inside: it's on no edge, and a ray from it crosses an odd number.
+pub fn encloses(outline: [Segment], point: Point) -> Bool {
+  outline.all(edge => not lies_on(point, edge))
+    and outline.count(edge => ray_crosses(point, edge)) % 2 == 1
+}
+
+// This is positive on the left of the segment's line, negative on its right, and 0 on it.
+fn side_of(line: Segment, point: Point) -> Int {
+  (line.tip.x - line.root.x) * (point.y - line.root.y)
+    - (line.tip.y - line.root.y) * (point.x - line.root.x)
+}
+
+fn lies_on(point: Point, edge: Segment) -> Bool {
+  side_of(edge, point) == 0
+    and min(edge.root.x, edge.tip.x) <= point.x <= max(edge.root.x, edge.tip.x)
+    and min(edge.root.y, edge.tip.y) <= point.y <= max(edge.root.y, edge.tip.y)
+}
+
+// The ray runs along the x axis. A corner that's level with it counts as below it.
+fn ray_crosses(from: Point, edge: Segment) -> Bool {
+  (edge.root.y <= from.y < edge.tip.y and side_of(edge, from) > 0)
+    or (edge.tip.y <= from.y < edge.root.y and side_of(edge, from) < 0)
+}
