@@ -1,7 +1,7 @@
 // A leaf and its veins. Growth may propose any sprig, but only this module can add one.
 import ./grammar { Microbe }
 import ./ink { smudges, spills_over }
-import ./outlines { encloses, is_closed }
+import ./outlines { encloses, is_closed, stays_inside }
 import ./segments { Point, Segment, runs_into }
 
 // Degree-days above freezing.
@@ -26,11 +26,14 @@ pub type Leaf {
   claim every i in 0..@twigs.size {
     every j in 0..i { not runs_into(@twigs[i].line, @twigs[j].line) }
   }
-  // Veins never leave the leaf: none reaches the outline, and each hangs from the base by twigs
-  // that are there whenever it is.
+  // Veins never leave the leaf: both ends of each are inside, and it never reaches the outline.
+  claim every twig in @twigs {
+    encloses(@outline, twig.line.root) and encloses(@outline, twig.line.tip)
+  }
   claim every twig in @twigs {
     every edge in @outline { not runs_into(twig.line, edge) }
   }
+  // Each hangs from the base by twigs that are there whenever it is.
   claim every i in 0..@twigs.size {
     @twigs[i].line.root == @base or any j in 0..i { bears(@twigs[j], @twigs[i]) }
   }
@@ -69,6 +72,7 @@ pub fn Leaf.add(edit self, sprig: [Twig]) -> Bool {
       return false
     }
 
+    proof stays_inside(@outline, twig.line)
     @twigs.push(twig)
   }
 

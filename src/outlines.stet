@@ -1,5 +1,7 @@
 // What it is for a point to be inside a leaf's outline, in exact arithmetic.
-import ./segments { Point, Segment }
+import ./segments { Point, Segment, meet_at, runs_into, shares_no_point }
+
+part staying_inside
 
 // Whether each edge ends where the next begins, and the last where the first does.
 pub fn is_closed(outline: [Segment]) -> Bool {
