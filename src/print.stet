@@ -14,7 +14,8 @@ import ./winter { Winter, sites }
 
 const title = "One Winter, Five Crocks"
 
-pub fn make(seed: Int, rules: Rules) -> Text {
+// It can't read the clock or anything else outside, so the same arguments give the same print.
+pub fn make(seed: Int, rules: Rules) -> Text uses nothing {
   var block = Block.new()
   block.fill(:paper, rectangle(0.0, 0.0, sheet.width, sheet.height))
   block.add_framed(
