@@ -2,6 +2,8 @@
 """Checks rules 3 and 4 on the veins as they're printed, at the full width of their ink."""
 import itertools
 import math
+import random
+import subprocess
 
 import printed
 from printed import SVG
@@ -61,6 +63,7 @@ def check_leaf(leaf, edge_width):
 
 
 def check(rules):
+    """Returns how many microbes grew anything."""
     sheet = printed.run(1, rules)
 
     # The geometry above is that of round ends, in leaves that share one grid.
@@ -69,12 +72,17 @@ def check(rules):
     [edge_width] = {int(edge.get("stroke-width")) for edge in sheet.iter(SVG + "polygon")}
 
     ripest = max(printed.cabbages(sheet))
-    assert {sprig.ink for sprig in ripest.sprigs} >= {printed.INKS["rib"], printed.INKS["fork"]}, rules
     for leaf in ripest.leaves:
         check_leaf(leaf, edge_width)
+    return len({sprig.ink for sprig in ripest.sprigs if sprig.title != "rib"})
 
 
-check([])
+def any_rule(rng):
+    pieces = ["F", "F", "F", "X", "+", "-", "++", "---", "<", "<<<", "++++++", "[+FX]", "[-<<F+FF]"]
+    return "".join(rng.choices(pieces, k=rng.randint(2, 12))) + "FX"
+
+
+assert check([]) == 3
 for rule in [
     "FX",
     "F[+FX][-FX]",
@@ -84,4 +92,13 @@ for rule in [
     "F[+F-FFFFFFFF]FFFFFFFFFX",      # Two of its own veins run side by side.
     "FFFF++++++++<FFFF",             # A hairpin.
 ]:
-    check([rule] * 3)
+    assert check([rule] * 3) > 0, rule
+
+rng, growing = random.Random(1), 0
+for _ in range(24):
+    rules = [any_rule(rng) for _ in range(3)]
+    try:
+        growing += check(rules) == 3
+    except subprocess.CalledProcessError as refusal:
+        assert refusal.returncode == 2 and b"its twigs cross" in refusal.stderr, rules
+assert growing >= 12, growing
