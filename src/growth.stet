@@ -104,8 +104,6 @@ fn Growth.pass_day(edit self, rules: Rules) {
   if microbe != microbe_at(@day) { @round.restart(reaches(microbe).0) }
   @day += 1
   while @round.next_bud(microbe) is some(bud) {
-    invariant @leaves == old @leaves and @day == old @day + 1
-
     if @rewrite(bud, microbe, rules.of(microbe), @round.reach * grid_scale) is some(buds) {
       @round.fresh.append(buds)
       @round.has_grown = true

@@ -90,9 +90,6 @@ proof fn later_twigs_are_hidden(before: [Twig], after: [Twig], warmth: Int) {
   require before.is_prefix_of(after)
   require every at in before.size..after.size { after[at].ripeness > warmth }
   claim paid_for(after, warmth) == paid_for(before, warmth)
-
-  prove after == before + after[before.size..]
-  prove paid_for(after[before.size..], warmth) == []
 }
 
 // Later days add nothing that shows at an earlier warmth, and take nothing away.

@@ -1,5 +1,5 @@
 // What it is for a point to be inside a leaf's outline, in exact arithmetic.
-import ./segments { Point, Segment, meet_at, runs_into, shares_no_point }
+import ./segments { Point, Segment, runs_into, shares_no_point }
 
 part staying_inside
 

@@ -53,7 +53,7 @@ fn is_beyond(new: Segment, other: Segment, x: Offset, y: Offset) -> Bool {
 }
 
 // Whether the point i/n of the way along `a` is the point j/n of the way along `b`.
-pub spec fn meet_at(a: Segment, i: Int, b: Segment, j: Int, n: Int) -> Bool {
+spec fn meet_at(a: Segment, i: Int, b: Segment, j: Int, n: Int) -> Bool {
   a.root.x * (n - i) + a.tip.x * i == b.root.x * (n - j) + b.tip.x * j
     and a.root.y * (n - i) + a.tip.y * i == b.root.y * (n - j) + b.tip.y * j
 }

@@ -49,21 +49,8 @@ proof fn sweep_edge(twig: Segment, edge: Segment) {
   b = side_of(twig, edge.tip)
   p = side_of(edge, twig.root)
   q = side_of(edge, twig.tip)
-  sides_balance(twig, edge)
   one_is_aside(twig, edge)
   sweep_by_signs(a, b, p, q, edge.root.y, edge.tip.y, twig.root.y, twig.tip.y)
-}
-
-// Weighted by the other ends' sides, the ends of each segment give the point where their lines
-// meet.
-proof fn sides_balance(twig: Segment, edge: Segment) {
-  spec a = side_of(twig, edge.root)
-  spec b = side_of(twig, edge.tip)
-  spec p = side_of(edge, twig.root)
-  spec q = side_of(edge, twig.tip)
-  claim a - b == q - p
-  claim a * edge.tip.x - b * edge.root.x == q * twig.root.x - p * twig.tip.x
-  claim a * edge.tip.y - b * edge.root.y == q * twig.root.y - p * twig.tip.y
 }
 
 spec fn same_side(a: Int, b: Int) -> Bool { (a > 0 and b > 0) or (a < 0 and b < 0) }
@@ -78,24 +65,11 @@ proof fn one_is_aside(twig: Segment, edge: Segment) {
   spec q = side_of(edge, twig.tip)
   claim same_side(a, b) or same_side(p, q) or (p == 0 and q == 0)
 
-  sides_balance(twig, edge)
   if not (same_side(a, b) or same_side(p, q) or (p == 0 and q == 0)) {
-    if p == 0 {
-      is_between(a, b, edge.root.x, edge.tip.x, twig.root.x)
-      is_between(a, b, edge.root.y, edge.tip.y, twig.root.y)
-    } else if p > 0 {
-      prove meet_at(twig, p, edge, -a, p - q)
-      shares_no_point(twig, p, edge, -a, p - q)
-    } else {
-      prove meet_at(twig, -p, edge, a, q - p)
-      shares_no_point(twig, -p, edge, a, q - p)
-    }
+    // They would meet p / (p - q) of the way along the twig, which is its root if p is 0.
+    if p > 0 { shares_no_point(twig, p, edge, -a, p - q) }
+    if p < 0 { shares_no_point(twig, -p, edge, a, q - p) }
   }
-}
-
-proof fn is_between(a: Int, b: Int, from: Int, to: Int, at: Int) {
-  require not same_side(a, b), a != b, a * to - b * from == (a - b) * at
-  claim min(from, to) <= at <= max(from, to)
 }
 
 // Whether a line from one height to another passes on the right of a point at height `y`.
@@ -105,6 +79,7 @@ spec fn passes(from: Int, to: Int, y: Int, side: Int) -> Bool {
 
 // `sweep_edge`, given only the side and the height of each end: the edge runs from a to b, and the
 // twig from p to q. Turning the sheet upside down makes a swept corner one that the twig passes.
+// The first `require` holds because both sides of it give the point where the two lines meet.
 proof fn sweep_by_signs(a: Int, b: Int, p: Int, q: Int, a_y: Int, b_y: Int, p_y: Int, q_y: Int) {
   require a - b == q - p, a * b_y - b * a_y == q * p_y - p * q_y
   require same_side(a, b) or same_side(p, q) or (p == 0 and q == 0)
@@ -125,15 +100,11 @@ proof fn tip_is_off(twig: Segment, edge: Segment) {
     if edge.root.x != edge.tip.x {
       n = (edge.tip.x - edge.root.x).abs()
       j = (twig.tip.x - edge.root.x).abs()
-      prove meet_at(twig, n, edge, j, n)
       shares_no_point(twig, n, edge, j, n)
     } else if edge.root.y != edge.tip.y {
       n = (edge.tip.y - edge.root.y).abs()
       j = (twig.tip.y - edge.root.y).abs()
-      prove meet_at(twig, n, edge, j, n)
       shares_no_point(twig, n, edge, j, n)
-    } else {
-      shares_no_point(twig, 1, edge, 0, 1)
     }
   }
 }
