@@ -23,24 +23,40 @@ dash to its option, as in `--curl=-F-FX`.
 | `<` | Make the later twigs a fifth shorter. |
 | `[` `]` | Grow a side branch, and come back. |
 
-A sprig is scaled, tilted or mirrored to fit, and grows whole or not at all. A print takes well
-under a second, but a rule that leaves hundreds of buds can take minutes.
+A sprig is scaled, tilted or mirrored to fit, and grows whole or not at all. One whose twigs lie
+very close together gets a finer line, and doesn't grow if its ink would still run together. A print
+takes well under a second, but a rule that leaves hundreds of buds can take minutes.
 
 ## What's proved, and what's tested
-Proved, for any rules and any warmth:
-- Within a leaf, veins never cross: a twig meets older ones only at its own root.
-- A vein never crosses its leaf's edge, and is always joined to the leaf's base.
-- Of the twigs that were grown for a print, a crock gets exactly those that its warmth pays for. So
-  in one print, equal warmth gets the same veins, and a riper cabbage has every branch of a less
-  ripe one.
+Proved of the veins that are grown, for any rules and any warmth:
+- Crocks of equal warmth have the same veins, and a riper cabbage has every branch of a less ripe
+  one. That holds from one winter to another too (src/history.stet).
+- Every twig is a rib, or is marked as a fork of degree-days 1 to 50, a curl of 51 to 125, or a
+  feather of a later one. That it has that microbe's shape is only tested.
+- Within a leaf, the veins' center lines never cross: a twig meets older ones only at its own root.
+- Both ends of every twig are strictly inside its leaf, its center line never meets the edge, and
+  it's joined to the leaf's base (src/staying_inside.stet).
 
-The first two hold because each twig is checked as it's added, and that check is proved to miss no
-shared point. They're about the twigs' center lines, and not the width of their ink.
+The last two hold because each twig is checked as it's added, and the check for a crossing is proved
+to miss no shared point. These proofs stop short of the SVG, and don't say that anything grows.
+
+The compiler also checks that making a print uses no clock, file or fresh randomness, so the same
+seed and rules give the same print.
+
+Checked on every run, with a proof that the check is never skipped:
+- A leaf's outline is closed, and its base is strictly inside it.
+- Two twigs' inks touch only where they're joined, as NOTES.md defines that, and no ink shows beyond
+  the line around its leaf. This check is in floating point, and its own geometry is only tested.
+- The crock beneath the drift gets at least 200 degree-days, as the drift is deepened until it does.
 
 Only tested:
-- Each leaf's base is inside it, and no two leaves overlap.
-- The rules about equal and greater warmth also hold from one winter to another.
-- The SVG shows those veins faithfully. test/veins.py checks it with geometry of its own.
-- Every sprig is a whole copy of its microbe's rule, and the microbes come in order.
-- Every winter has a half-frozen crock and a snug one, and more cover never makes a crock colder.
-- The same seed and rules give the same print.
+- No two leaves overlap, so the veins of one can't cross another's.
+- With the usual rules, every degree-day buys a sprig until the cabbage is lace.
+- The SVG shows just the veins that were grown. test/veins.py checks their center lines, and
+  test/ink.py their ink, with geometry of their own.
+- Each picture in the margin is its rule. Every sprig is a whole copy of one, in its ink, grows from
+  an unused bud, and has the right degree-day in its title (test/causes.py).
+- The crocks' tags and the margin's labels spell the right words and numbers. The shapes of the
+  letters themselves were checked only by eye.
+- Every winter has a half-frozen, nearly bare crock, and more cover never makes a crock colder. The
+  ice, the frost line and the drift are printed where they belong (test/yard.py).
