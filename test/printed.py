@@ -35,11 +35,16 @@ class Cabbage(NamedTuple):
         return [sprig for leaf in self.leaves for sprig in leaf.sprigs]
 
 
-def run(seed, rules=()):
-    """The print's root element. `rules` is empty, or has a rule for each microbe."""
+def svg(seed, rules=()):
+    """The print's bytes. `rules` is empty, or has a rule for each microbe."""
     options = [f"--{microbe}={rule}" for microbe, rule in zip(MICROBES, rules)]
     command = [os.environ["PROGRAM"], f"--seed={seed}", *options]
-    return xml.fromstring(subprocess.run(command, check=True, capture_output=True).stdout)
+    return subprocess.run(command, check=True, capture_output=True).stdout
+
+
+def run(seed, rules=()):
+    """The print's root element."""
+    return xml.fromstring(svg(seed, rules))
 
 
 def points(text, number=int):

@@ -1,0 +1,48 @@
+#!/usr/bin/env python3
+"""Opens prints in a browser, to check what someone who looks at one can find out from it."""
+import json
+import os
+import re
+import shutil
+import subprocess
+import sys
+import tempfile
+from pathlib import Path
+
+import printed
+
+BROWSER = shutil.which("chromium")
+
+# `spots` gives points along a vein's center line, and `title_at` what resting the pointer shows.
+HELPERS = """
+const spots = vein => vein.getAttribute("d").split("M").slice(1).flatMap(twig => {
+  const [x1, y1, x2, y2] = twig.split(" ").map(Number);
+  return [0.5, 1].map(share =>
+    new DOMPoint(x1 + share * (x2 - x1), y1 + share * (y2 - y1)).matrixTransform(vein.getScreenCTM()));
+});
+const title_at = ({x, y}) =>
+  document.elementFromPoint(x, y).closest(":has(> title)")?.querySelector("title").textContent;
+const all = selector => [...document.querySelectorAll(selector)];
+"""
+
+
+def ask(expression, seed, rules=()):
+    """The value of a JavaScript expression, on a page that shows the print at twice its size."""
+    with tempfile.TemporaryDirectory(ignore_cleanup_errors=True) as folder:
+        page = Path(folder, "print.html")
+        page.write_text(
+            f'<body style="margin: 0; width: 4480px">{printed.svg(seed, rules).decode()}'
+            f"<script>{HELPERS} document.body.textContent = JSON.stringify({expression})</script>"
+        )
+        options = ["--headless", "--no-sandbox", "--window-size=4600,4200", f"--user-data-dir={folder}"]
+        shown = subprocess.run([BROWSER, *options, "--dump-dom", page.as_uri()], check=True, capture_output=True)
+    return json.loads(re.search(r"<body.*?>(.*)</body>", shown.stdout.decode(), re.DOTALL)[1])
+
+
+if not BROWSER:
+    Path(os.environ["SKIP_FILE"]).write_text("chromium isn't installed")
+    sys.exit()
+
+# In winter 1, the half-frozen crock's five forks reach up into the ice.
+frozen = ask("""all("[data-warmth='5'] .leaf path").map(vein => title_at(spots(vein)[0]))""", seed=1)
+assert set(frozen) == {"rib", *(f"fork, degree-day {day}" for day in range(1, 6))}, set(frozen)
