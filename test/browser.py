@@ -39,6 +39,21 @@ def ask(expression, seed, rules=()):
     return json.loads(re.search(r"<body.*?>(.*)</body>", shown.stdout.decode(), re.DOTALL)[1])
 
 
+def check_titles(seed, rules):
+    """All along a sprig the pointer shows its title, or that of a vein that it's tucked under."""
+    found = ask("""
+      all(".leaf path, .rule path[fill='none']").map(vein =>
+        [vein.closest(":has(> title)").querySelector("title").textContent, spots(vein).map(title_at)])
+    """, seed, rules)
+    assert len(found) > 500
+    titles = {title for title, _ in found}
+    lost = [
+        title for title, shown in found
+        if title != "rib" and not (title in shown and titles.issuperset(shown))
+    ]
+    assert not lost, f"in winter {seed}, the pointer misses {lost}"
+
+
 if not BROWSER:
     Path(os.environ["SKIP_FILE"]).write_text("chromium isn't installed")
     sys.exit()
@@ -46,3 +61,6 @@ if not BROWSER:
 # In winter 1, the half-frozen crock's five forks reach up into the ice.
 frozen = ask("""all("[data-warmth='5'] .leaf path").map(vein => title_at(spots(vein)[0]))""", seed=1)
 assert set(frozen) == {"rib", *(f"fork, degree-day {day}" for day in range(1, 6))}, set(frozen)
+
+for seed, rules in [(2, []), (7, ["FX"] * 3), (210_679, ["F[+FX][-FX]", "++++++FX", "F[++F][--F]FX"])]:
+    check_titles(seed, rules)
