@@ -27,9 +27,10 @@ pub fn Block.add_framed(edit self, picture: Block, frame: [Vec]) {
   @line(:soot, frame + [frame[0]], 10.0)
 }
 
+// The pointer passes through every mark, but for those in a group that asks for it to show a title.
 pub fn Block.svg(self, width: F64, height: F64, title: Str) -> Text {
   picture: Html = """
-    <svg xmlns="http://www.w3.org/2000/svg" viewBox="0 0 {width} {height}" stroke-linecap="round" stroke-linejoin="round">
+    <svg xmlns="http://www.w3.org/2000/svg" viewBox="0 0 {width} {height}" stroke-linecap="round" stroke-linejoin="round" pointer-events="none">
     <title>{title}</title>
     {@marks}</svg>
 

@@ -60,7 +60,9 @@ fn carve_core(edit block: Block) {
 // on the grid is true in the file.
 fn carve_leaf(edit block: Block, leaf: Leaf, warmth: Warmth) {
   edge = leaf.outline.map(side => "{side.root.x} {side.root.y}").join(" ")
-  block.add("<g class=\"leaf\" fill=\"none\" transform=\"scale({1.0 / grid_scale})\">\n")
+  block.add(
+    "<g class=\"leaf\" fill=\"none\" pointer-events=\"painted\" transform=\"scale({1.0 / grid_scale})\">\n"
+  )
   block.add(
     "<polygon fill=\"{Ink.paper.color}\" stroke=\"{Ink.soot.color}\" stroke-width=\"{edge_width}\" points=\"{edge}\"/>\n"
   )

@@ -81,7 +81,9 @@ fn carve_panel(edit block: Block, microbe: Microbe, rule: Rule, left: F64, width
     20.0,
   )
 
-  block.add("<g class=\"rule\"><title>{microbe.name}: X becomes {rule.text}</title>\n")
+  block.add(
+    "<g class=\"rule\" pointer-events=\"painted\"><title>{microbe.name}: X becomes {rule.text}</title>\n"
+  )
   before = xy(left + 312.0, middle + 4.0)
   block.line(:soot, [before + xy(0.0, 22.0), before], 8.0)
   carve_bud(edit block, before, xy(0.0, -1.0), 1.5)
