@@ -14,6 +14,7 @@ import printed
 BROWSER = shutil.which("chromium")
 
 # `spots` gives points along a vein's center line, and `title_at` what resting the pointer shows.
+# `marks_over` gives all that's printed on top of a vein, whether or not it takes the pointer.
 HELPERS = """
 const spots = vein => vein.getAttribute("d").split("M").slice(1).flatMap(twig => {
   const [x1, y1, x2, y2] = twig.split(" ").map(Number);
@@ -22,6 +23,13 @@ const spots = vein => vein.getAttribute("d").split("M").slice(1).flatMap(twig =>
 });
 const title_at = ({x, y}) =>
   document.elementFromPoint(x, y).closest(":has(> title)")?.querySelector("title").textContent;
+const marks_over = vein => {
+  document.querySelector("svg").setAttribute("pointer-events", "painted");
+  return spots(vein).flatMap(({x, y}) => {
+    const stack = document.elementsFromPoint(x, y);
+    return stack.slice(0, stack.indexOf(vein));
+  });
+};
 const all = selector => [...document.querySelectorAll(selector)];
 """
 
@@ -61,6 +69,12 @@ if not BROWSER:
 # In winter 1, the half-frozen crock's five forks reach up into the ice.
 frozen = ask("""all("[data-warmth='5'] .leaf path").map(vein => title_at(spots(vein)[0]))""", seed=1)
 assert set(frozen) == {"rib", *(f"fork, degree-day {day}" for day in range(1, 6))}, set(frozen)
+
+# Its feather of degree-day 251 points at the core.
+assert ask("""
+  all(".leaf path").filter(vein => vein.textContent == "feather, degree-day 251")
+    .map(vein => marks_over(vein).filter(mark => mark.parentNode != vein.parentNode).length)
+""", seed=1) == [0, 0], "the feather is cut short"
 
 for seed, rules in [(2, []), (7, ["FX"] * 3), (210_679, ["F[+FX][-FX]", "++++++FX", "F[++F][--F]FX"])]:
     check_titles(seed, rules)
