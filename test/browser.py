@@ -62,6 +62,16 @@ def check_titles(seed, rules):
     assert not lost, f"in winter {seed}, the pointer misses {lost}"
 
 
+def check_nothing_hides(seed, rules):
+    """Only other veins of its leaf, and the see-through ice with its rim, are printed over a sprig."""
+    hidden = ask("""
+      all(".leaf path").filter(vein => vein.textContent != "rib" && marks_over(vein).some(mark =>
+        mark.parentNode != vein.parentNode && !mark.matches("[fill-opacity], [fill-opacity] + [fill='none']")
+      )).map(vein => vein.textContent)
+    """, seed, rules)
+    assert not hidden, f"in winter {seed}, something is printed over {hidden}"
+
+
 if not BROWSER:
     Path(os.environ["SKIP_FILE"]).write_text("chromium isn't installed")
     sys.exit()
@@ -78,3 +88,4 @@ assert ask("""
 
 for seed, rules in [(2, []), (7, ["FX"] * 3), (210_679, ["F[+FX][-FX]", "++++++FX", "F[++F][--F]FX"])]:
     check_titles(seed, rules)
+    check_nothing_hides(seed, rules)
