@@ -21,8 +21,10 @@ pub fn carve_cabbage(edit block: Block, foot: Vec, leaves: [Leaf], warmth: Warmt
     "<g class=\"cabbage\" data-warmth=\"{warmth}\" transform=\"translate({foot.x} {foot.y}) scale(1 -1)\">\n"
   )
   carve_wrapper(edit block)
-  for leaf in leaves { carve_leaf(edit block, leaf, warmth) }
   carve_core(edit block)
+
+  // Veins may grow anywhere in a leaf, so the leaves come last.
+  for leaf in leaves { carve_leaf(edit block, leaf, warmth) }
   block.add("</g>\n")
 }
 
@@ -44,8 +46,7 @@ fn carve_wrapper(edit block: Block) {
 }
 
 fn carve_core(edit block: Block) {
-  core =
-    [xy(-21.0, -2.0)] + sample(16, t => surface(2.0 * t - 1.0, 0.0).scale(1.1)) + [xy(21.0, -2.0)]
+  core = [xy(-21.0, -2.0)] + sample(16, t => surface(2.0 * t - 1.0, 0.0)) + [xy(21.0, -2.0)]
   block.fill_outlined(:paper, core, 3.0)
   for x in [-1.0, 0.0, 1.0] {
     block.gouge(

@@ -7,7 +7,7 @@ fn cabbages(svg: Str) -> List<(Int, Text)> {
   svg.split_text("<g class=\"cabbage\" data-warmth=\"").list()[1..].map(part => {
     warmth = part.cut('"').0.to_int() else panic("a warmth is a number")
     leaves = part.cut_text("<g class=\"leaf\"").1 else panic("a cabbage has leaves")
-    (warmth, "{leaves[..leaves.find_bytes("</g>\n<path") else panic("the core comes last")]}")
+    (warmth, "{leaves[..leaves.find_bytes("</g>\n</g>") else panic("the leaves come last")]}")
   })
 }
 
