@@ -33,3 +33,8 @@ expect Rule.parse("<".repeat(5000) + "F") fails :tangled
 test "turning full circle doesn't make more buds" {
   expect Rule.parse("F" + "+X".repeat(1000)).buds.size == 18
 }
+
+test "a twig may not lie along another, or end on one, at a slant either" {
+  slanted = each("[+F][+<F]", "F[+FF][+<F]", "+F+++++++++<F", "+[F]+++<F------F")
+  expect Rule.parse(slanted) fails :tangled
+}
