@@ -38,3 +38,30 @@ test "a twig may not lie along another, or end on one, at a slant either" {
   slanted = each("[+F][+<F]", "F[+FF][+<F]", "+F+++++++++<F", "+[F]+++<F------F")
   expect Rule.parse(slanted) fails :tangled
 }
+
+// Pieces that keep a generated rule's brackets balanced, and often bring it back to itself.
+table Piece | text: Str {
+  twig      | "F"
+  shorter   | "<F"
+  left      | "+++F"
+  right     | "------F"
+  back      | "+++++++++"
+  branch    | "[F]"
+  side      | "[+++FF]"
+}
+
+fn is_refused(text: Str) -> Bool {
+  _ = Rule.parse(text) catch e {
+    expect e == :tangled
+    return true
+  }
+
+  false
+}
+
+test "whether a rule is tangled doesn't depend on which way it faces" (pieces: [Piece; 4]) {
+  text = pieces.map(piece => piece.text).join("") + "F"
+  for turns in 1..turns_in_circle {
+    expect is_refused("+".repeat(turns) + text) == is_refused(text)
+  }
+}
