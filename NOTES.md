@@ -27,5 +27,6 @@
   that would break this is inked half as wide, and if that's not enough, it has no room.
 - The ribs cost no warmth, and are printed in black.
 - A rule is refused, with exit code 2, if it has an unknown symbol, unmatched brackets, no twig, or
-  twigs that cross each other. Spaces in a rule are ignored.
+  twigs that cross, overlap or meet anywhere but where one branches from another.
+  Spaces in a rule are ignored.
 - A print that can't be saved exits with 1. `--out` replaces an existing file.

@@ -1,5 +1,5 @@
 // The tiny grammar. Every rule rewrites a bud, X, into a sprig of twigs and new buds.
-import ./plane { Vec, direction, xy }
+import ./plane { Vec, direction, distance_to_line, xy }
 import ./segments { Point, Segment, runs_into }
 
 const turns_in_circle = 18
@@ -24,6 +24,8 @@ pub type Rule {
   pub readonly steps: List<Step>,
   pub readonly buds: List<NewBud>,
 }
+
+pub fn Rule.joints(self) -> List<Vec> { [xy(0.0, 0.0)] + @steps.map(step => step.to) }
 
 pub data Rules { fork: Rule, curl: Rule, feather: Rule }
 
@@ -109,12 +111,23 @@ pub fn Rule.sprig(self, pose: Pose) -> List<Segment> {
   twigs
 }
 
-// Tries the sprig far larger than it will ever grow.
+// A rule is tried out far larger than it will ever grow.
+const trial_reach = 100_000.0
+
+// A joint this near a twig is on it. Rounding to the grid moves the two by less than this, so it
+// can't decide whether any other twigs cross.
+const touching = 2.0 / trial_reach
+
+// Whether two twigs meet anywhere but at a joint that they share.
 fn Rule.is_tangled(self) -> Bool {
-  twigs = @sprig(Pose { root: Point { x: 0, y: 0 }, reach: xy(100_000.0, 0.0) })
-  for index, twig in twigs {
-    if twig.root == twig.tip { return true }
-    if twigs[..index].any(earlier => runs_into(twig, earlier)) { return true }
+  joints = @joints()
+  twigs = @sprig(Pose { root: Point { x: 0, y: 0 }, reach: xy(trial_reach, 0.0) })
+  for index, step in @steps {
+    if twigs[..index].any(earlier => runs_into(twigs[index], earlier)) { return true }
+    for at, joint in joints {
+      if at == step.from or at == index + 1 { continue }
+      if distance_to_line(joint, joints[step.from], step.to) < touching { return true }
+    }
   }
 
   false

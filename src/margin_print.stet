@@ -116,7 +116,7 @@ fn carve_bud(edit block: Block, at: Vec, heading: Vec, scale: F64) {
 // The rule's own steps, pointing up from a stub of rib and fitted around `center`.
 fn carve_sprig(edit block: Block, ink: Ink, rule: Rule, center: Vec) {
   upright = xy(0.0, -1.0)
-  joints = [xy(0.0, 0.0)] + rule.steps.map(step => step.to.rotate(upright))
+  joints = rule.joints().map(joint => joint.rotate(upright))
   stub = xy(0.0, 0.1)
   var low = stub, high = stub
   for joint in joints { (low, high) = (low.min(joint), high.max(joint)) }
