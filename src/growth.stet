@@ -3,7 +3,8 @@
 import ./grammar { Microbe, Pose, Rule, Rules }
 import ./head { Bud, Head, grid_scale }
 import ./leaves { Leaf, Twig, Warmth }
-import ./plane { Vec, direction, distance_to_line }
+import ./plane { direction }
+import ./room { Room }
 import ./segments { Segment }
 
 part history
@@ -31,14 +32,15 @@ table reaches(microbe: Microbe) -> (F64, F64) {
 
 const shrink_per_round = 0.88
 const leans = [0.0, 15.0, -15.0, 30.0, -30.0]  // In degrees, to find room.
-const breathing_room = 0.7 * grid_scale        // The paper that shows between two veins' ink.
-
-// The sine of the narrowest angle at which a fine twig leaves its parent.
-const least_spread = 0.75
 
 // A cabbage after `day` degree-days. It isn't told how many more there will be, so that can't steer
 // it, and equal warmth grows the same veins in any winter.
-type Growth { leaves: List<Leaf>, day: Warmth = 0, round: Round }
+type Growth {
+  leaves: List<Leaf>,
+  rooms: List<Room>,  // One for each leaf.
+  day: Warmth = 0,
+  round: Round,
+}
 
 // A microbe's turn is made of rounds of ever smaller sprigs. Each round offers every bud a rewrite,
 // oldest first.
@@ -78,7 +80,7 @@ fn Growth.new() -> Growth {
   Head { leaves, buds } = Head.new()
   var round = Round { reach: 0.0, fresh: buds }
   round.restart(reaches(:fork).0)
-  Growth { leaves, round }
+  Growth { rooms: leaves.map(leaf => Room.of(leaf)), leaves, round }
 }
 
 // Returns the cabbage's leaves, with all that `budget` buys.
@@ -120,7 +122,6 @@ fn Growth.rewrite(edit self, bud: Bud, microbe: Microbe, rule: Rule, reach: F64)
   claim if result is none { @leaves == old @leaves }
 
   width = (24.0 + reach / 34.0).round().to_int() else panic("a reach is finite")
-  neighbors = neighbors_of(@leaves[bud.leaf], bud, reach, width)
   for lean in leans {
     for is_mirrored in [bud.is_mirrored, not bud.is_mirrored] {
       pose = Pose {
@@ -130,16 +131,15 @@ fn Growth.rewrite(edit self, bud: Bud, microbe: Microbe, rule: Rule, reach: F64)
       }
 
       lines = rule.sprig(pose)
-      has_room = lines.all(line => {
-        line.root != line.tip and neighbors.all(neighbor => neighbor.is_clear_of(line, bud))
-      })
-
-      if not has_room { continue }
+      if not @rooms[bud.leaf].fits(lines, width, bud.at) { continue }
 
       // A sprig whose ink would run together is tried again with a finer line.
       for inked in [width, width / 2] {
         sprig = lines.map(line => Twig { line, width: inked, cause: microbe, ripeness: @day })
-        if @leaves[bud.leaf].add(sprig) { return buds_of(rule, pose, lines, bud.leaf) }
+        if @leaves[bud.leaf].add(sprig) {
+          @rooms[bud.leaf].fill(sprig)
+          return buds_of(rule, pose, lines, bud.leaf)
+        }
       }
     }
   }
@@ -156,35 +156,4 @@ fn buds_of(rule: Rule, pose: Pose, lines: [Segment], leaf: Size) -> List<Bud> {
       is_mirrored: pose.is_mirrored != (bud.heading.y > 0.0),
     }
   })
-}
-
-// An edge or an older vein, and how far a new twig has to stay from it for paper to show between
-// them. This is for the eye. It's the leaf that rules out crossings and smudges.
-data Neighbor { line: Segment, gap: F64 }
-
-fn neighbors_of(leaf: Leaf, bud: Bud, reach: F64, width: Int) -> List<Neighbor> {
-  spot = Segment { root: bud.at, tip: bud.at }
-  var near = List<Neighbor>()
-  for edge in leaf.outline {
-    gap = F64(width) / 2.0 + 2.0 * breathing_room
-    if F64(spot.box_gap(edge)) <= reach + gap { near.push(Neighbor { line: edge, gap }) }
-  }
-
-  for twig in leaf.twigs {
-    gap = F64(width + twig.width) / 2.0 + breathing_room
-    if F64(spot.box_gap(twig.line)) <= reach + gap { near.push(Neighbor { line: twig.line, gap }) }
-  }
-
-  near
-}
-
-fn Neighbor.is_clear_of(self, twig: Segment, bud: Bud) -> Bool {
-  F64(twig.box_gap(@line)) >= @gap
-    or (@keeps_gap(twig.tip.vec(), @line, bud) and @keeps_gap(@line.tip.vec(), twig, bud))
-}
-
-// A sprig starts out touching its parent, so near the bud it only has to be heading away.
-fn Neighbor.keeps_gap(self, point: Vec, line: Segment, bud: Bud) -> Bool {
-  needed = min(@gap, least_spread * (point - bud.at.vec()).length())
-  distance_to_line(point, line.root.vec(), line.tip.vec()) >= needed
 }
