@@ -3,6 +3,10 @@
 ## Open questions
 - Should another seed bring another cabbage or another yard? We took it to mean only other weather.
   The cabbage and the crocks' depths never change, so that two winters can be compared.
+- Should a rule that never finds room get a warning? One whose twigs almost touch, such as
+  `F[F<[X+F]++]++++++++<F+++FFX`, is accepted and grows nothing. Only the crocks' tallies show it.
+- How far may two veins' inks run together where they're joined? We chose six widths. So a small
+  sprig on a thick rib can have its first twigs hidden beneath the rib.
 
 ## Rules that must always hold
 1. Crocks that get the same warmth grow exactly the same veins, in any winter.
@@ -25,6 +29,8 @@
 - Rules 3 and 4 go for the ink too. Two twigs' inks may touch only if they're joined within six
   widths of where they come closest, and no ink shows beyond the line around its leaf. A sprig
   that would break this is inked half as wide, and if that's not enough, it has no room.
+- A sprig's foot is tucked under the vein that it grows from. Nothing else covers a sprig but the
+  see-through ice, and the pointer still finds its title there.
 - The ribs cost no warmth, and are printed in black.
 - A rule is refused, with exit code 2, if it has an unknown symbol, unmatched brackets, no twig, or
   twigs that cross, overlap or meet anywhere but where one branches from another.

@@ -25,7 +25,8 @@ dash to its option, as in `--curl=-F-FX`.
 
 A sprig is scaled, tilted or mirrored to fit, and grows whole or not at all. One whose twigs lie
 very close together gets a finer line, and doesn't grow if its ink would still run together. A print
-takes well under a second. Rules of 100 twigs and buds take about 5 seconds, and of 400 about 40.
+takes well under a second. Long rules are slower: with `FX` repeated 100 times for all three
+microbes it takes about 5 seconds, and with 400 about 40.
 
 ## What's proved, and what's tested
 Proved of the veins that are grown, for any rules and any warmth:
@@ -54,6 +55,9 @@ Only tested:
 - With the usual rules, every degree-day buys a sprig until the cabbage is lace.
 - The SVG shows just the veins that were grown. test/veins.py checks their center lines, and
   test/ink.py their ink, with geometry of their own.
+- Nothing but older veins and the see-through ice is printed over a sprig, and the pointer finds
+  each sprig's title (test/browser.py, which is skipped unless Chromium is installed).
+- A rule whose twigs cross or overlap is refused, whichever way it faces.
 - Each picture in the margin is its rule. Every sprig is a whole copy of one, in its ink, grows from
   an unused bud, and has the right degree-day in its title (test/causes.py).
 - The crocks' tags and the margin's labels spell the right words and numbers. The shapes of the
