@@ -96,3 +96,10 @@ test "any short rule is either tangled or traceable" (pieces: [Piece; 6]) {
 
   expect_traceable(Rules { fork: rule, curl: rule, feather: rule }, budget: 140)
 }
+
+test "each leaf's room keeps up with the veins that grow in it" {
+  var growth = Growth.new()
+  rules = Rules.usual()
+  for _ in 0..140 { growth.pass_day(rules) }
+  expect growth.rooms == growth.leaves.map(leaf => Room.of(leaf))
+}
