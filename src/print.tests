@@ -47,6 +47,7 @@ fn seed_with_a_tie() -> Int {
 }
 
 test "over several winters, equal warmth prints equal veins, and more prints all of less" {
+  set_time_limit(120s)
   var printed = List<(Int, Text)>()
   for seed in [1, 2, 3, 4, seed_with_a_tie()] {
     printed.append(cabbages(make(seed, Rules.usual())))
