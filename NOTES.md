@@ -1,13 +1,5 @@
 # Notes
 
-## Open questions
-- Should another seed bring another cabbage or another yard? We took it to mean only other weather.
-  The cabbage and the crocks' depths never change, so that two winters can be compared.
-- Should a rule that never finds room get a warning? One whose twigs almost touch, such as
-  `F[F<[X+F]++]++++++++<F+++FFX`, is accepted and grows nothing. Only the crocks' tallies show it.
-- How far may two veins' inks run together where they're joined? We chose six widths. So a small
-  sprig on a thick rib can have its first twigs hidden beneath the rib.
-
 ## Rules that must always hold
 1. Crocks that get the same warmth grow exactly the same veins, in any winter.
 2. A riper cabbage contains every branch of a less ripe one.
@@ -20,18 +12,22 @@
 7. The same seed and rules always give the same print.
 
 ## Other rules
+- A seed changes only the weather. The cabbage and the crocks' depths stay.
 - The lids are 32, 4, 66, 4 and 49 cm down. The wind drifts snow over one of the two shallowest.
 - The drift is always deep enough for its crock to get at least 200 degree-days.
 - A crock's warmth is measured at its lid over 120 days, and rounded to whole degree-days.
 - Degree-days 1 to 50 buy forks, 51 to 125 buy curls, and the rest buy feathers.
 - A microbe offers its largest sprig to every bud, oldest first, and then smaller ones. If even its
   smallest has no room, the rest of its degree-days buy nothing, as the crock's tally shows.
+- A sprig sets out the way that its bud faces in the margin's picture, tilted by 30 degrees at most.
+  If its rule begins with a turn, its first twig turns from there, as its own picture shows.
 - Rules 3 and 4 go for the ink too. Two twigs' inks may touch only if they're joined within six
   widths of where they come closest, and no ink shows beyond the line around its leaf. A sprig
   that would break this is inked half as wide, and if that's not enough, it has no room.
-- A sprig's foot is tucked under the vein that it grows from. Nothing else covers a sprig but the
-  see-through ice, and the pointer still finds its title there.
-- The ribs cost no warmth, and are printed in black.
+- A sprig's foot is tucked under the vein that it grows from, even if its first twigs then hide
+  beneath a rib. Nothing else covers a sprig but the see-through ice, and the pointer still finds
+  its title there.
+- The ribs cost no warmth, and are printed in black. Their feet may join their leaf's edge line.
 - A rule is refused, with exit code 2, if it has an unknown symbol, unmatched brackets, no twig, or
   twigs that cross, overlap or meet anywhere but where one branches from another.
   Spaces in a rule are ignored.
