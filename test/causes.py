@@ -9,13 +9,8 @@ from collections import Counter
 from typing import NamedTuple
 
 import printed
-from printed import INKS, MICROBES, STRAW, SVG
+from printed import INKS, MICROBES, STRAW, SVG, USUAL
 
-USUAL = [
-    "F[+++X][---X]F[++F[++X]-FX][--F[--X]+FX]",
-    "F[---X]F+[---X]F++[----X]<F++[----X]F+++<F+++<F+++<F+++<F",
-    "F[++F][--F]F[++<FX][--<FX]<F[++<F][--<F]<FX",
-]
 TURNS = [("fork", 1, 50), ("curl", 51, 125), ("feather", 126, math.inf)]
 
 

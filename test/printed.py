@@ -8,6 +8,11 @@ SVG = "{http://www.w3.org/2000/svg}"
 MICROBES = ["fork", "curl", "feather"]
 INKS = {"rib": "#1d1c24", "fork": "#44702f", "curl": "#c9482a", "feather": "#24497a"}
 STRAW = "#e0a94e"
+USUAL = [
+    "F[+++X][---X]F[++F[++X]-FX][--F[--X]+FX]",
+    "F[---X]F+[---X]F++[----X]<F++[----X]F+++<F+++<F+++<F+++<F",
+    "F[++F][--F]F[++<FX][--<FX]<F[++<F][--<F]<FX",
+]
 
 
 class Sprig(NamedTuple):
