@@ -41,3 +41,19 @@ test "a print that can't be saved is reported" with scenarios {
     }
   })
 }
+
+// Its twigs almost touch, so its ink runs together at every size.
+const no_room = "F[F<[X+F]++]++++++++<F+++FFX"
+
+test "a rule that finds no room is named, and the print is still saved" with scenarios {
+  with_tool(() => {
+    expect run_command("--fork '{no_room}' --out a.svg") == CommandResult {
+      stderr: "crocks: --fork: this rule found no room, so no crock has any forks\n",
+    }
+
+    expect read_file("a.svg") is some(svg) and svg.contains("<title>curl, ")
+    expect run_command("--seed 7 --feather '{no_room}' --out a.svg") == CommandResult {
+      stderr: "crocks: --feather: this rule found no room, so no crock has any feathers\n",
+    }
+  })
+}
