@@ -33,9 +33,10 @@ test "a bad rule is named, and nothing is saved" with scenarios {
   })
 }
 
-test "a print that can't be saved is reported" with scenarios {
+test "a print that can't be saved is reported, with no warning beside it" with scenarios {
+  rule = each("", "--fork '{no_room}'")
   with_tool(() => {
-    expect run_command("-o nowhere/a.svg") == CommandResult {
+    expect run_command("{rule} -o nowhere/a.svg") == CommandResult {
       exit_code: 1,
       stderr: "crocks: \"nowhere/a.svg\": no such file or folder\n",
     }
@@ -55,5 +56,58 @@ test "a rule that finds no room is named, and the print is still saved" with sce
     expect run_command("--seed 7 --feather '{no_room}' --out a.svg") == CommandResult {
       stderr: "crocks: --feather: this rule found no room, so no crock has any feathers\n",
     }
+  })
+}
+
+// A line for each microbe that has no sprig anywhere in the print.
+fn warnings_for(svg: Str) -> Text {
+  ["fork", "curl", "feather"]
+    .filter(name => not svg.contains("<title>{name}, degree-day "))
+    .map(name => "crocks: --{name}: this rule found no room, so no crock has any {name}s\n")
+    .join("")
+}
+
+// Whether some of these grow depends on the buds that the earlier microbes leave.
+table Sample | rule: Str {
+  roomy      | "F[+FX][-FX]"
+  budless    | "F----F"
+  choosy     | "F[-----F]F++++++++FF<+++<FF"
+  backward   | "+++++++++F"
+  hairpin    | "+++++F++++++++FFF"
+}
+
+test "I'm warned about a microbe exactly when no crock has any of its sprigs" (
+  seed: Int,
+  samples: [Sample; 3],
+) with scenarios {
+  set_time_limit(120s)
+  [fork, curl, feather] = samples.map(sample => sample.rule) else panic("there are three")
+  with_tool(() => {
+    run = run_command("--seed={seed} '--fork={fork}' '--curl={curl}' '--feather={feather}'")
+    expect run.exit_code == 0 and run.stdout.ends_with("</svg>\n")
+    expect run.stderr == warnings_for(run.stdout)
+  })
+}
+
+test "several warnings come in the microbes' order, whatever the options' order" with scenarios {
+  with_tool(() => {
+    expect run_command("--feather '{no_room}' --curl '{no_room}' --fork '{no_room}' -o a.svg")
+      == CommandResult {
+        stderr: """
+          crocks: --fork: this rule found no room, so no crock has any forks
+          crocks: --curl: this rule found no room, so no crock has any curls
+          crocks: --feather: this rule found no room, so no crock has any feathers
+
+          """,
+      }
+  })
+}
+
+test "one sprig is enough, though most crocks are too cold for it" with scenarios {
+  with_tool(() => {
+    run = run_command("--fork F----F --curl F --feather '{Sample.choosy.rule}'")
+    expect run.stdout.count("<title>feather, ") == 2
+    expect run.stdout.count("<title>feather, degree-day 126<") == 2
+    expect run.exit_code == 0 and run.stderr == ""
   })
 }
