@@ -10,6 +10,7 @@
 6. In every winter, one crock is half frozen and nearly bare, one is beneath a drift, and a snug one
    fills with lace. More earth or snow over a crock never makes it colder.
 7. The same seed and rules always give the same print.
+8. I'm warned about a microbe exactly when no crock has any of its sprigs.
 
 ## Other rules
 - A seed changes only the weather. The cabbage and the crocks' depths stay.
@@ -31,4 +32,7 @@
 - A rule is refused, with exit code 2, if it has an unknown symbol, unmatched brackets, no twig, or
   twigs that cross, overlap or meet anywhere but where one branches from another.
   Spaces in a rule are ignored.
-- A print that can't be saved exits with 1. `--out` replaces an existing file.
+- The warnings come after the print, in the order fork, curl, feather. A microbe gets one even if
+  it's the earlier microbes that left it no room.
+- A print that can't be saved exits with 1, and gives only that error.
+- `--out` replaces an existing file.

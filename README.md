@@ -24,8 +24,13 @@ dash to its option, as in `--curl=-F-FX`.
 | `[` `]` | Grow a side branch, and come back. |
 
 A sprig is scaled, tilted or mirrored to fit, and grows whole or not at all. One whose twigs lie
-very close together gets a finer line, and doesn't grow if its ink would still run together. A print
-takes well under a second. Long rules are slower: with `FX` repeated 100 times for all three
+very close together gets a finer line, and doesn't grow if its ink would still run together. If a
+microbe grows no sprig in any crock, you still get the print and exit code 0, with a line on
+standard error:
+
+    crocks: --fork: this rule found no room, so no crock has any forks
+
+A print takes well under a second. Long rules are slower: with `FX` repeated 100 times for all three
 microbes it takes about 5 seconds, and with 400 about 40.
 
 ## What's proved, and what's tested
@@ -58,6 +63,7 @@ Only tested:
 - Nothing but older veins and the see-through ice is printed over a sprig, and the pointer finds
   each sprig's title (test/browser.py, which is skipped unless Chromium is installed).
 - A rule whose twigs cross or overlap is refused, whichever way it faces.
+- A microbe gets its warning exactly when the print has none of its sprigs.
 - Each picture in the margin is its rule. Every sprig is a whole copy of one, in its ink, grows from
   an unused bud, and has the right degree-day in its title (test/causes.py).
 - The crocks' tags and the margin's labels spell the right words and numbers. The shapes of the

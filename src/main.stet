@@ -2,7 +2,7 @@ import cli
 import io
 import system
 import ./grammar { Microbe, Rule, Rules }
-import ./print
+import ./print { Print }
 
 // Carves an SVG print of five buried crocks after one winter.
 //
@@ -42,9 +42,14 @@ fn main() -> u8 {
     return io.report(2, "crocks: {system.unquoted_line(e.message)}")
   }
 
-  svg = print.make(options.seed, rules)
+  Print { svg, absent } = print.make(options.seed, rules)
   io.save_or_print(options.out?.path(), add => add(svg)) catch e {
     return io.report(1, "crocks: {e}")
+  }
+
+  for microbe in absent {
+    name = microbe.name
+    io.print_error("crocks: --{name}: this rule found no room, so no crock has any {name}s")
   }
 
   0

@@ -2,11 +2,12 @@
 import random
 import ./block { Block }
 import ./crock_print { Crock, carve_crock, crock_height }
-import ./grammar { Rules }
+import ./grammar { Microbe, Rules }
 import ./ground_print { carve_earth, carve_snow, frost_y }
 import ./growth
+import ./leaves { Leaf }
 import ./lettering { carve_text, text_width }
-import ./margin_print { carve_rules, carve_tally }
+import ./margin_print { carve_rules, carve_tally, rewrite_count }
 import ./plane { rectangle, xy }
 import ./scenery_print { carve_scenery, carve_snowfall }
 import ./sheet
@@ -14,20 +15,11 @@ import ./winter { Winter, sites }
 
 const title = "One Winter, Five Crocks"
 
-// It can't read the clock or anything else outside, so the same arguments give the same print.
-pub fn make(seed: Int, rules: Rules) -> Text uses nothing {
-  var block = Block.new()
-  block.fill(:paper, rectangle(0.0, 0.0, sheet.width, sheet.height))
-  block.add_framed(
-    carve_yard(seed, rules),
-    rectangle(sheet.left, sheet.top, sheet.right, sheet.bottom),
-  )
-  carve_title(edit block, seed)
-  carve_rules(edit block, rules)
-  block.svg(sheet.width, sheet.height, title)
-}
+// `absent` has the microbes that have no sprig in any crock, in the order of their turns.
+pub data Print { svg: Text, absent: List<Microbe> }
 
-fn carve_yard(seed: Int, rules: Rules) -> Block {
+// It can't read the clock or anything else outside, so the same arguments give the same print.
+pub fn make(seed: Int, rules: Rules) -> Print uses nothing {
   // A crock's cabbage is cut from a growth that got at least as far as the crock's own warmth.
   claim before carve_crock(_, crock, shown, _) {
     last growth.ripen(_, budget) returned grown and shown == grown and crock.warmth <= budget
@@ -37,6 +29,21 @@ fn carve_yard(seed: Int, rules: Rules) -> Block {
   warmest = sites.map(site => winter.warmth_at(site)).max() else panic("the yard has crocks")
   leaves = growth.ripen(rules, warmest)
 
+  var block = Block.new()
+  block.fill(:paper, rectangle(0.0, 0.0, sheet.width, sheet.height))
+  block.add_framed(
+    carve_yard(seed, winter, leaves),
+    rectangle(sheet.left, sheet.top, sheet.right, sheet.bottom),
+  )
+  carve_title(edit block, seed)
+  carve_rules(edit block, rules)
+
+  // The warmest crock has every sprig that any other has.
+  absent = Microbe.all.filter(microbe => rewrite_count(leaves, microbe, warmest) == 0)
+  Print { svg: block.svg(sheet.width, sheet.height, title), absent }
+}
+
+fn carve_yard(seed: Int, winter: Winter, leaves: [Leaf]) -> Block {
   // The carver's hand has its own stream, so that a new gouge mark can't change the weather.
   var hand = random.stream(seed, 1)
   var block = Block.new()
