@@ -111,3 +111,28 @@ test "one sprig is enough, though most crocks are too cold for it" with scenario
     expect run.exit_code == 0 and run.stderr == ""
   })
 }
+
+fn too_long(option: Str) -> CommandResult {
+  CommandResult {
+    exit_code: 2,
+    stderr: "crocks: {option}: this rule is too long: it may have 300 F's and X's, and 2000 characters in all\n",
+  }
+}
+
+test "a rule that's too long is refused, and nothing is saved" with scenarios {
+  with_tool(() => {
+    expect run_command("--curl F{"X".repeat(300)} --out a.svg") == too_long("--curl")
+    expect run_command("--feather F{"+-".repeat(1000)} --out a.svg") == too_long("--feather")
+    line = "FX".repeat(400)
+    expect run_command("--fork {line} --curl {line} --feather {line} --out a.svg")
+      == too_long("--fork")
+    expect read_file("a.svg") is none
+  })
+}
+
+test "a rule at both limits grows, with no warning" with scenarios {
+  with_tool(() => {
+    expect run_command("--curl F{"X".repeat(299)}{"+-".repeat(850)} -o a.svg") == CommandResult {}
+    expect read_file("a.svg") is some(svg) and svg.contains("<title>curl, ")
+  })
+}
