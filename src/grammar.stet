@@ -24,6 +24,9 @@ pub type Rule {
   pub readonly steps: List<Step>,
   pub readonly buds: List<NewBud>,
 }
+  // The time that a print takes grows with its rules' twigs, buds and letters.
+  claim @steps.size + @buds.size <= 300
+  claim @text.char_count() <= 2000
 
 pub fn Rule.joints(self) -> List<Vec> { [xy(0.0, 0.0)] + @steps.map(step => step.to) }
 

@@ -65,3 +65,36 @@ test "whether a rule is tangled doesn't depend on which way it faces" (pieces: [
     expect is_refused("+".repeat(turns) + text) == is_refused(text)
   }
 }
+
+fn is_refused_for_length(text: Str) -> Bool {
+  _ = Rule.parse(text) catch e { return e.message.starts_with("this rule is too long") }
+  false
+}
+
+// Most of these make a rule bad in some other way too.
+table Padding | text: Str {
+  space       | " "
+  turn        | "+"
+  shorter     | "<"
+  opening     | "["
+  closing     | "]"
+  unknown     | "f"
+  three_bytes | "→"
+}
+
+type Twigs = Int where 0 <= it <= 300
+
+test "a rule is too long just when it's past a limit, whatever else is wrong with it" (
+  twigs: Twigs,
+  padding: Padding,
+  is_padded_first: Bool,
+) {
+  for letters in [Int(twigs), 300, 301] {
+    for characters in [letters, 2000, 2001] {
+      body = "F".repeat(twigs) + "X".repeat(letters - twigs)
+      pad = padding.text.repeat(characters - letters)
+      text = if is_padded_first { pad + body } else { body + pad }
+      expect is_refused_for_length(text) == (letters > 300 or characters > 2000)
+    }
+  }
+}
