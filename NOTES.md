@@ -31,7 +31,10 @@
 - The ribs cost no warmth, and are printed in black. Their feet may join their leaf's edge line.
 - A rule is refused, with exit code 2, if it has an unknown symbol, unmatched brackets, no twig, or
   twigs that cross, overlap or meet anywhere but where one branches from another.
-  Spaces in a rule are ignored.
+  Spaces in a rule are ignored, but for its length.
+- A rule's length is judged before anything else about it. Every X counts, even one that repeats a
+  bud, and a character is a Unicode code point. Only the first bad rule is named, in the order fork,
+  curl, feather.
 - The warnings come after the print, in the order fork, curl, feather. A microbe gets one even if
   it's the earlier microbes that left it no room.
 - A print that can't be saved exits with 1, and gives only that error.

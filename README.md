@@ -30,8 +30,9 @@ standard error:
 
     crocks: --fork: this rule found no room, so no crock has any forks
 
-A print takes well under a second. Long rules are slower: with `FX` repeated 100 times for all three
-microbes it takes about 5 seconds, and with 400 about 40.
+A rule may have 300 F's and X's together, and 2,000 characters in all, counting spaces. A longer one
+is refused at once, with exit code 2. The usual print takes well under a second, but long rules are
+slower.
 
 ## What's proved, and what's tested
 Proved of the veins that are grown, for any rules and any warmth:
@@ -45,6 +46,10 @@ Proved of the veins that are grown, for any rules and any warmth:
 
 The last two hold because each twig is checked as it's added, and the check for a crossing is proved
 to miss no shared point. These proofs stop short of the SVG, and don't say that anything grows.
+
+It's also proved that an accepted rule has at most 300 twigs and buds, and 2,000 characters. That
+each X counts, even one that repeats a bud, and that no shorter rule is called too long, are only
+tested. Nothing is proved about time.
 
 The compiler also checks that making a print uses no clock, file or fresh randomness, so the same
 seed and rules give the same print.

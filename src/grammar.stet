@@ -4,6 +4,8 @@ import ./segments { Point, Segment, runs_into }
 
 const turns_in_circle = 18
 const shrink_factor = 0.8
+const max_twigs_and_buds = 300
+const max_characters = 2000
 
 // The microbes, in the order in which they take over.
 pub table Microbe | usual_rule: Str {
@@ -41,6 +43,7 @@ pub fn Rules.of(self, microbe: Microbe) -> read Rule {
 }
 
 pub table BadRule | message: Str {
+  too_long        | "this rule is too long: it may have 300 F's and X's, and 2000 characters in all"
   unknown_symbol  | "a rule is made of F X + - < [ and ]"
   unbalanced      | "every [ needs a ] after it, and every ] a [ before it"
   no_twig         | "a rule needs an F, or it would grow nothing"
@@ -53,10 +56,19 @@ fn Turtle.heading(self) -> Vec {
   direction(360.0 * F64(@turns.floor_mod(turns_in_circle)) / F64(turns_in_circle))
 }
 
+fn is_twig_or_bud(symbol: Char) -> Bool { symbol is 'F' | 'X' }
+
 pub fn Rule.parse(text: Str) -> Rule {
+  symbols = text.char_list()
+  if text.char_count() > max_characters or symbols.count(is_twig_or_bud) > max_twigs_and_buds {
+    fail BadRule.too_long
+  }
+
   var turtle = Turtle { at: xy(0.0, 0.0) }, saved = List<Turtle>()
   var steps = List<Step>(), buds = List<NewBud>()
-  for symbol in text.chars {
+  for at, symbol in symbols {
+    invariant steps.size + buds.size <= symbols[..at].count(is_twig_or_bud)
+
     match symbol {
       'F' => {
         turtle.at = turtle.at + turtle.heading().scale(turtle.stride)

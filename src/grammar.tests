@@ -20,6 +20,8 @@ test "each usual rule leaves buds for the next microbe" {
   expect not Rules.usual().of(each(Microbe.all)).buds.is_empty()
 }
 
+expect Rule.parse("<".repeat(5000) + "F") fails :too_long
+expect Rule.parse("F" + "+X".repeat(1000)) fails :too_long
 expect Rule.parse("FY") fails :unknown_symbol
 expect Rule.parse("F[F") fails :unbalanced
 expect Rule.parse("F]F[") fails :unbalanced
@@ -28,10 +30,10 @@ expect Rule.parse("[+X]X") fails :no_twig
 expect Rule.parse("[F]F") fails :tangled
 expect Rule.parse("FF+++++++F+++++++FFF") fails :tangled
 expect Rule.parse("F" + "<".repeat(100) + "F") fails :tangled
-expect Rule.parse("<".repeat(5000) + "F") fails :tangled
+expect Rule.parse("<".repeat(1999) + "F") fails :tangled
 
 test "turning full circle doesn't make more buds" {
-  expect Rule.parse("F" + "+X".repeat(1000)).buds.size == 18
+  expect Rule.parse("F" + "+X".repeat(299)).buds.size == 18
 }
 
 test "a twig may not lie along another, or end on one, at a slant either" {
@@ -67,7 +69,7 @@ test "whether a rule is tangled doesn't depend on which way it faces" (pieces: [
 }
 
 fn is_refused_for_length(text: Str) -> Bool {
-  _ = Rule.parse(text) catch e { return e.message.starts_with("this rule is too long") }
+  _ = Rule.parse(text) catch e { return e == :too_long }
   false
 }
 
