@@ -63,6 +63,8 @@ Checked on every run, with a proof that the check is never skipped:
 Only tested:
 - No two leaves overlap, so the veins of one can't cross another's.
 - With the usual rules, every degree-day buys a sprig until the cabbage is lace.
+- A microbe offers its sprig to every bud, oldest first, and gives up only when even its smallest has
+  no room. The growth is compared with a plain model of that (src/growth.tests).
 - The SVG shows just the veins that were grown. test/veins.py checks their center lines, and
   test/ink.py their ink, with geometry of their own.
 - Nothing but older veins and the see-through ice is printed over a sprig, and the pointer finds

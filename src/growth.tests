@@ -103,3 +103,101 @@ test "each leaf's room keeps up with the veins that grow in it" {
   for _ in 0..140 { growth.pass_day(rules) }
   expect growth.rooms == growth.leaves.map(leaf => Room.of(leaf))
 }
+
+// The sizes at which a microbe offers its sprig, from its largest to its smallest.
+fn sizes_of(microbe: Microbe) -> List<F64> {
+  (largest, smallest) = reaches(microbe)
+  var sizes = List<F64>(), size = largest
+  while size > smallest {
+    sizes.push(size)
+    size *= shrink_per_round
+  }
+
+  sizes + [smallest]
+}
+
+// A plain model of which bud each degree-day is spent on, with one list of buds, oldest first. It
+// only borrows the growing of a single sprig, and nothing of `Round`.
+fn ripen_plainly(rules: Rules, budget: Warmth) -> List<Leaf> {
+  var growth = Growth.new(), buds = Head.new().buds
+  for (microbe, first, last) in [
+    (Microbe.fork, 1, 50),
+    (:curl, 51, 125),
+    (Microbe.feather, 126, budget),
+  ] {
+    var day = first, sizes = sizes_of(microbe), step = 0
+    while day <= min(last, budget) {
+      reach = sizes[min(step, sizes.size - 1)] * grid_scale
+      day_before = day
+      var unused = List<Bud>(), young = List<Bud>()
+      for bud in buds {
+        growth.day = day
+        if day <= min(last, budget)
+            and growth.rewrite(bud, microbe, rules.of(microbe), reach) is some(grown) {
+          young.append(grown)
+          day += 1
+        } else {
+          unused.push(bud)
+        }
+      }
+
+      buds = unused + young
+      step += 1
+      if step >= sizes.size and day == day_before { break }
+    }
+  }
+
+  growth.leaves
+}
+
+fn expect_as_modeled(rules: Rules, budget: Warmth) {
+  expect twigs_of(ripen(rules, budget)) == twigs_of(ripen_plainly(rules, budget))
+}
+
+// README.md's example. Its feathers keep finding room for several rounds at their smallest.
+fn example_rules() -> Rules {
+  Rules {
+    ..Rules.usual(),
+    fork: Rule.parse("F[+FX][-FX]"),
+    curl: Rule.parse("F[--X]F+++F+++F+++<F"),
+  }
+}
+
+test "README.md's example buys 149 feathers in winter 1's snug crock" {
+  feathers = twigs_of(ripen(example_rules(), 380)).filter(twig => twig.cause == :feather)
+  expect Set.of(feathers.map(twig => twig.ripeness)).size == 149
+}
+
+test "a microbe offers its sprig to every bud, oldest first, until even its smallest has no room" {
+  set_time_limit(120s)
+  expect_as_modeled(each(Rules.usual(), example_rules(), all_three("FX"), all_three("F")), 1000)
+}
+
+test "so it does when it, or an earlier microbe, runs out of room" {
+  set_time_limit(120s)
+  cramped = each("+++++++++FX", "+++++F++++++++FFFX", "F[-----F]F++++++++FF<+++<FFX")
+  expect_as_modeled(Rules { ..all_three(cramped), curl: Rule.parse(each(cramped, "F+FX")) }, 400)
+}
+
+test "so it does with any short rules" (pieces: [[Piece; 4]; 3], budget: u8) {
+  set_time_limit(120s)
+  rules = pieces.map(rule => {
+    Rule.parse("F" + rule.map(piece => piece.text).join("")) catch _ { none }
+  })
+
+  [some(fork), some(curl), some(feather)] = rules else return
+  expect_as_modeled(Rules { fork, curl, feather }, 126 + Int(budget))
+}
+
+test "a microbe that finds no room tries every bud at every size before it gives up" {
+  microbe = each(Microbe.all)
+  buds = Head.new().buds
+  var round = Round { reach: 0.0, fresh: buds }, offers = List<(F64, Bud)>()
+  round.restart(reaches(microbe).0)
+  while round.next_bud(microbe) is some(bud) {
+    offers.push((round.reach, bud))
+    round.waiting.push(bud)
+  }
+
+  expect offers == sizes_of(microbe).flat_map(size => buds.map(bud => (size, bud)))
+}
