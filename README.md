@@ -69,6 +69,8 @@ Only tested:
   test/ink.py their ink, with geometry of their own.
 - Nothing but older veins and the see-through ice is printed over a sprig, and the pointer finds
   each sprig's title (test/browser.py, which is skipped unless Chromium is installed).
+- The ice shows over the veins, and at least a third of each shows through it, but for beneath its
+  fine rim (test/ice.py, which needs no browser).
 - A rule whose twigs cross or overlap is refused, whichever way it faces.
 - A microbe gets its warning exactly when the print has none of its sprigs.
 - Each picture in the margin is its rule. Every sprig is a whole copy of one, in its ink, grows from
