@@ -74,7 +74,8 @@ Only tested:
 - A rule whose twigs cross or overlap is refused, whichever way it faces.
 - A microbe gets its warning exactly when the print has none of its sprigs.
 - Each picture in the margin is its rule. Every sprig is a whole copy of one, in its ink, grows from
-  an unused bud, and has the right degree-day in its title (test/causes.py).
+  an unused bud, sets out within 30 degrees of the way that a bud there faces in the margin, and has
+  the right degree-day in its title (test/causes.py).
 - The crocks' tags and the margin's labels spell the right words and numbers. The shapes of the
   letters themselves were checked only by eye.
 - Every winter has a half-frozen, nearly bare crock, and more cover never makes a crock colder. The

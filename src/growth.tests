@@ -1,4 +1,5 @@
 import ./plane { xy }
+import ./segments { Point }
 
 const plenty = 100_000  // More warmth than a cabbage has room for.
 
@@ -200,4 +201,42 @@ test "a microbe that finds no room tries every bud at every size before it gives
   }
 
   expect offers == sizes_of(microbe).flat_map(size => buds.map(bud => (size, bud)))
+}
+
+test "a sprig has each of its picture's buds, facing the way that a twig there would grow" (
+  degrees: u16,
+  is_mirrored: Bool,
+) {
+  text = each(
+    "F[+++X][-X]",
+    "X+F--F[++++++++X]X",
+    "++F[---X]<F[+F[++++++X]]-X",
+    "F[+++X][---X]".repeat(6),
+  )
+  pose = Pose {
+    root: Point { x: 7, y: -9 },
+    reach: direction(F64(degrees)).scale(100_000.0),
+    is_mirrored,
+  }
+
+  rule = Rule.parse(text)
+  lines = rule.sprig(pose)
+  buds = buds_of(rule, pose, lines, 3)
+  expect buds.size == text.count("X")
+
+  // The same rule with a short twig for each bud is drawn at another scale, but the same way up.
+  marked = Rule.parse(text.replace("X", "[<<<<<<<<F]")).sprig(pose)
+  symbols = text.char_list().filter(symbol => symbol is 'F' | 'X')
+  var twigs = List<Segment>(), markers = List<Segment>()
+  for at, symbol in symbols {
+    if symbol == 'X' { markers.push(marked[at]) } else { twigs.push(marked[at]) }
+  }
+
+  for at, bud in buds {
+    marker = markers[at]
+    bearer = twigs.find_where(twig => twig.tip == marker.root)
+    expect bud.leaf == 3 and bud.at == (bearer.map(index => lines[index].tip) else pose.root)
+    expect ((marker.tip.vec() - marker.root.vec()).normalize_or_zero() - bud.heading).length()
+      < 0.001
+  }
 }

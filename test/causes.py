@@ -5,13 +5,14 @@ Points are complex numbers here, so that one product turns and scales a picture.
 """
 import cmath
 import math
-from collections import Counter
+from collections import Counter, defaultdict
 from typing import NamedTuple
 
 import printed
 from printed import INKS, MICROBES, STRAW, SVG, USUAL
 
 TURNS = [("fork", 1, 50), ("curl", 51, 125), ("feather", 126, math.inf)]
+MOST_TILT = 30.3  # In degrees. Rounding to the grid turns the smallest sprig by less than 0.3.
 
 
 class Picture(NamedTuple):
@@ -62,6 +63,11 @@ def fits(model, twigs, slack):
     return ways
 
 
+def tilt(one, other):
+    """The angle between two directions, in degrees."""
+    return abs(math.degrees(cmath.phase(one / other)))
+
+
 def seed_center(path):
     corners = [complex(*corner) for corner in printed.shape(path)[1:]]
     return sum(corners) / len(corners)
@@ -88,11 +94,14 @@ def read_margin(sheet, rules):
         twigs = as_complex(printed.shape(p) for p in paths if p.get("stroke") == INKS[microbe])
 
         # The first seed is the "before" of the picture.
-        _, *seeds = [seed_center(path) for path in paths if path.get("fill") == STRAW]
+        before, *seeds = [seed_center(path) for path in paths if path.get("fill") == STRAW]
         model = draw(rule)
         ways = fits(model.twigs, twigs, slack=0.2)
         assert ways, f"the margin's {microbe} isn't {rule}"
-        assert any(shows_buds(model, place, seeds) for place in ways), f"the buds of {rule}"
+        ways = [place for place in ways if shows_buds(model, place, seeds)]
+        assert ways, f"the buds of {rule}"
+        stub_tip = complex(*printed.shape(paths[0])[-1])
+        assert any(tilt(place(1) - place(0), before - stub_tip) < 1 for place in ways), f"{rule} is askew"
         assert max(abs(tip - twigs[0][0]) for _, tip in twigs) > 60, f"{rule} is too small to read"
         pictures[microbe] = twigs
     return pictures
@@ -137,6 +146,30 @@ def check_buds(leaf, models):
         buds.update(joints[joint] for joint, _ in model.buds)
 
 
+def check_headings(leaf, models):
+    """Each sprig sets out the way that a bud at its root faces, by the picture of the sprig that bears it."""
+    ribs = sorted((sprig for sprig in leaf.sprigs if sprig.title == "rib"), key=lambda rib: rib.width)
+    headings = defaultdict(list)
+    for rib in ribs:
+        [(root, tip)] = as_complex(rib.twigs)
+        angles = [0, 60, -60] if rib is ribs[0] else [38, -38]
+        headings[tip] += [(tip - root) * cmath.rect(1, math.radians(angle)) for angle in angles]
+
+    grown = [sprig for sprig in leaf.sprigs if sprig.title != "rib"]
+    for sprig in sorted(grown, key=lambda sprig: int(sprig.title.split()[-1])):
+        model, twigs = models[sprig.title.split(",")[0]], as_complex(reversed(sprig.twigs))
+
+        # A picture's own bud faces along 1. A straight sprig fits whether or not it's mirrored.
+        ways = [
+            place for place in fits(model.twigs, twigs, slack=1.5)
+            if any(tilt(place(1) - place(0), heading) <= MOST_TILT for heading in headings[twigs[0][0]])
+        ]
+        assert ways, f"{sprig.title} doesn't set out the way that its bud faces"
+        joints = dict(zip(sum(model.twigs, ()), sum(twigs, ())))
+        for joint, heading in model.buds:
+            headings[joints[joint]] += [place(joint + heading) - place(joint) for place in ways]
+
+
 def check(seed, rules, options):
     sheet = printed.run(seed, options)
     pictures = read_margin(sheet, rules)
@@ -151,6 +184,7 @@ def check(seed, rules, options):
         for leaf in cabbage.leaves:
             check_copies(leaf, pictures)
             check_buds(leaf, models)
+            check_headings(leaf, models)
 
 
 assert fits(draw("F+F").twigs, draw("+++<F-F").twigs, slack=0.001)
