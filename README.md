@@ -49,7 +49,8 @@ to miss no shared point. These proofs stop short of the SVG, and don't say that 
 
 It's also proved that an accepted rule has at most 300 twigs and buds, and 2,000 characters. That
 each X counts, even one that repeats a bud, and that no shorter rule is called too long, are only
-tested. Nothing is proved about time.
+tested. The shortcut that refuses a long sprig quickly is proved to refuse none that its leaf would
+accept (src/snags.stet). Nothing is proved about time.
 
 The compiler also checks that making a print uses no clock, file or fresh randomness, so the same
 seed and rules give the same print.

@@ -6,6 +6,7 @@ import ./leaves { Leaf, Twig, Warmth }
 import ./plane { direction }
 import ./room { Room }
 import ./segments { Segment }
+import ./snags { Snags }
 
 part history
 
@@ -40,6 +41,7 @@ type Growth {
   rooms: List<Room>,  // One for each leaf.
   day: Warmth = 0,
   round: Round,
+  snags: Snags = Snags.new(),
 }
 
 // A microbe's turn is made of rounds of ever smaller sprigs. Each round offers every bud a rewrite,
@@ -136,10 +138,13 @@ fn Growth.rewrite(edit self, bud: Bud, microbe: Microbe, rule: Rule, reach: F64)
       // A sprig whose ink would run together is tried again with a finer line.
       for inked in [width, width / 2] {
         sprig = lines.map(line => Twig { line, width: inked, cause: microbe, ripeness: @day })
+        if @snags.keep_out(@leaves[bud.leaf], sprig) { continue }
         if @leaves[bud.leaf].add(sprig) {
           @rooms[bud.leaf].fill(sprig)
           return buds_of(rule, pose, lines, bud.leaf)
         }
+
+        @snags.note(@leaves[bud.leaf], sprig)
       }
     }
   }

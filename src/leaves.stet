@@ -53,21 +53,34 @@ fn bears(parent: Twig, child: Twig) -> Bool {
   parent.line.tip == child.line.root and parent.ripeness <= child.ripeness
 }
 
-fn Leaf.accepts(self, twig: Twig) -> Bool {
+// Whether the twig may grow in this leaf, if these are its veins.
+fn Leaf.accepts(self, twig: Twig, older: [Twig]) -> Bool {
   @outline.all(edge => not runs_into(twig.line, edge) and not spills_over(twig, edge))
-    and @twigs.all(other => not runs_into(twig.line, other.line))
-    and (twig.line.root == @base or @twigs.any(parent => bears(parent, twig)))
-    and not smudges(twig, @twigs)
+    and older.all(other => not runs_into(twig.line, other.line))
+    and (twig.line.root == @base or older.any(parent => bears(parent, twig)))
+    and not smudges(twig, older)
+}
+
+// Whether one twig of a sprig may grow, once those before it have.
+pub fn Leaf.accepts_at(self, sprig: [Twig], at: Size) -> Bool {
+  require at < sprig.size
+
+  @accepts(sprig[at], @twigs + sprig[..at])
+}
+
+pub spec fn Leaf.accepts_all(self, sprig: [Twig]) -> Bool {
+  every at in 0..sprig.size { @accepts_at(sprig, at) }
 }
 
 // Adds the whole sprig, or returns false and adds none of it.
 pub fn Leaf.add(edit self, sprig: [Twig]) -> Bool {
+  claim result == (old self).accepts_all(sprig)
   claim @twigs == if result { old @twigs + sprig } else { old @twigs }
   claim @outline == old @outline and @base == old @base
 
   size_before = @twigs.size
   for twig in sprig {
-    if not @accepts(twig) {
+    if not @accepts(twig, @twigs) {
       @twigs.truncate(size_before)
       return false
     }

@@ -11,6 +11,7 @@ from printed import USUAL
 FORK, CURL, FEATHER = USUAL
 NO_ROOM = "F[F<[X+F]++]++++++++<F+++FFX"
 AT_BOTH_LIMITS = "F" + "X" * 299 + "+-" * 850
+OFTEN_REFUSED = "F" * 221 + "++++++" + "F" * 40 + "++++++" + "F" * 39
 
 for digest, seed, rules in [
     ("fc008d5decae3672", 1, []),
@@ -18,6 +19,7 @@ for digest, seed, rules in [
     ("e8ea1defb6b7a964", 1, [NO_ROOM, CURL, FEATHER]),
     ("293dac9812606c32", 7, [FORK, CURL, NO_ROOM]),
     ("17a6f2038067a679", 1, [FORK, AT_BOTH_LIMITS, FEATHER]),
+    ("78f26da565bb5cb7", 1, [FORK, CURL, OFTEN_REFUSED]),
 ]:
     found = hashlib.sha256(printed.svg(seed, rules)).hexdigest()[:16]
     assert found == digest, f"winter {seed} with {rules} now gives {found}"
