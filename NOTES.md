@@ -1,5 +1,9 @@
 # Notes
 
+## Open question
+- The slowest known rules within the limits take about 5 minutes, which is longer than the wait that
+  the limits were set to stop. Should the limits be lower? For now, such rules get their print.
+
 ## Rules that must always hold
 1. Crocks that get the same warmth grow exactly the same veins, in any winter.
 2. A riper cabbage contains every branch of a less ripe one.

@@ -31,8 +31,10 @@ standard error:
     crocks: --fork: this rule found no room, so no crock has any forks
 
 A rule may have 300 F's and X's together, and 2,000 characters in all, counting spaces. A longer one
-is refused at once, with exit code 2. The usual print takes well under a second, but long rules are
-slower.
+is refused at once, with exit code 2. The usual print takes well under a second, and `FX` repeated
+150 times, for all three microbes, about 8 seconds. The slowest known rules within the limits take
+about 5 minutes: a fork and a curl of 200 buds each, and a long feather that seldom has room at any
+of them (slow/slowest.py).
 
 ## What's proved, and what's tested
 Proved of the veins that are grown, for any rules and any warmth:
