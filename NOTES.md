@@ -1,8 +1,7 @@
 # Notes
 
-## Open question
-- The slowest known rules within the limits take about 5 minutes, which is longer than the wait that
-  the limits were set to stop. Should the limits be lower? For now, such rules get their print.
+## Open questions
+None.
 
 ## Rules that must always hold
 1. Crocks that get the same warmth grow exactly the same veins, in any winter.
@@ -10,11 +9,16 @@
 3. Veins never cross, whatever rules I give.
 4. Veins never leave their leaf, whatever rules I give.
 5. I can trace any twig to its cause: it's part of a whole copy of one picture in the margin, in
-   that picture's ink, and the microbes take over in turn: fork, curl, feather.
+   that picture's ink (or its pale tint, if the sprig is shared), and the microbes take over in
+   turn: fork, curl, feather.
 6. In every winter, one crock is half frozen and nearly bare, one is beneath a drift, and a snug one
    fills with lace. More earth or snow over a crock never makes it colder.
 7. The same seed and rules always give the same print.
-8. I'm warned about a microbe exactly when no crock has any of its sprigs.
+8. I'm warned about a microbe exactly when no crock has any of its sprigs. That goes for each side
+   of a comparison, and for all five crocks of its winter, shown or not.
+9. A cabbage on a plate has exactly the veins that it has in its own yard, whatever it's set against.
+10. A sprig is pale exactly when it's shared, and the report counts just what the plate shows.
+11. Swapping the sides only swaps left and right.
 
 ## Other rules
 - A seed changes only the weather. The cabbage and the crocks' depths stay.
@@ -38,8 +42,16 @@
   Spaces in a rule are ignored, but for its length.
 - A rule's length is judged before anything else about it. Every X counts, even one that repeats a
   bud, and a character is a Unicode code point. Only the first bad rule is named, in the order fork,
-  curl, feather.
-- The warnings come after the print, in the order fork, curl, feather. A microbe gets one even if
-  it's the earlier microbes that left it no room.
-- A print that can't be saved exits with 1, and gives only that error.
+  curl, feather, and the left's before the right's.
+- A crock is named by just `1` to `5`, `drift` or `frozen`, so `01` and `Drift` are refused. A bad
+  crock is reported first, then a missing `--crock`, and then a bad rule.
+- The warnings come after the print, plate or report, in the order fork, curl, feather. A microbe
+  gets one even if it's the earlier microbes that left it no room.
+- A print, plate or report that can't be saved exits with 1, and gives only that error.
+- A plate is as wide as the yard's sheet, and its cabbages are at least three times as wide as in the
+  yard, with no ice. A comparison's sheet is taller, for its key and any second row of rules.
+- Two sides' rules differ if their symbols do, even if they draw the same sprig. Rules that differ
+  only in their spaces get one picture.
+- The limits on a rule stay, though the slowest rules take minutes. A comparison may take twice as
+  long as a print.
 - `--out` replaces an existing file.
