@@ -2,7 +2,8 @@ import cli
 import io
 import system
 import ./grammar { Microbe, Rule, Rules }
-import ./print { Print }
+import ./print
+import ./yard { Yard }
 
 // Carves an SVG print of five buried crocks after one winter.
 //
@@ -42,12 +43,14 @@ fn main() -> u8 {
     return io.report(2, "crocks: {system.unquoted_line(e.message)}")
   }
 
-  Print { svg, absent } = print.make(options.seed, rules)
+  yard = Yard(options.seed, rules)
+  svg = print.make(yard)
   io.save_or_print(options.out?.path(), add => add(svg)) catch e {
     return io.report(1, "crocks: {e}")
   }
 
-  for microbe in absent {
+  for microbe in Microbe.all {
+    if yard.has_grown(microbe) { continue }
     name = microbe.name
     io.print_error("crocks: --{name}: this rule found no room, so no crock has any {name}s")
   }

@@ -17,7 +17,7 @@ test "the seed and each rule reach the print" with scenarios {
   rules = Rules { fork: Rule.parse("F[+F]"), curl: Rule.parse("F-F"), feather: Rule.parse("+F") }
   with_tool(() => {
     expect run_command("--seed -7 --fork F[+F] --curl F-F --feather +F")
-      == CommandResult { stdout: print.make(-7, rules).svg }
+      == CommandResult { stdout: print.make(Yard(-7, rules)) }
   })
 }
 

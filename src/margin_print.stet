@@ -14,7 +14,7 @@ const panel_gap = 30.0
 const picture_size = 184.0
 
 // How many times this microbe has rewritten a bud in a crock of this warmth.
-pub fn rewrite_count(leaves: [Leaf], microbe: Microbe, warmth: Warmth) -> Int {
+fn rewrite_count(leaves: [Leaf], microbe: Microbe, warmth: Warmth) -> Int {
   twigs = leaves.flat_map(leaf => leaf.veins(warmth)).filter(twig => twig.cause == microbe)
   Set.of(twigs.map(twig => twig.ripeness)).size
 }

@@ -2,48 +2,35 @@
 import random
 import ./block { Block }
 import ./crock_print { Crock, carve_crock, crock_height }
-import ./grammar { Microbe, Rules }
 import ./ground_print { carve_earth, carve_snow, frost_y }
-import ./growth
-import ./leaves { Leaf }
 import ./lettering { carve_text, text_width }
-import ./margin_print { carve_rules, carve_tally, rewrite_count }
+import ./margin_print { carve_rules, carve_tally }
 import ./plane { rectangle, xy }
 import ./scenery_print { carve_scenery, carve_snowfall }
 import ./sheet
-import ./winter { Winter, sites }
+import ./winter { sites }
+import ./yard { Yard }
 
 const title = "One Winter, Five Crocks"
 
-// `absent` has the microbes that have no sprig in any crock, in the order of their turns.
-pub data Print { svg: Text, absent: List<Microbe> }
-
-// It can't read the clock or anything else outside, so the same arguments give the same print.
-pub fn make(seed: Int, rules: Rules) -> Print uses nothing {
+// It can't read the clock or anything else outside, so the same yard gives the same print.
+pub fn make(yard: Yard) -> Text uses nothing {
   // A crock's cabbage is cut from a growth that got at least as far as the crock's own warmth.
   claim before carve_crock(_, crock, shown, _) {
-    last growth.ripen(_, budget) returned grown and shown == grown and crock.warmth <= budget
+    shown == yard.leaves and crock.warmth <= yard.warmest
   }
-
-  winter = Winter.new(seed)
-  warmest = sites.map(site => winter.warmth_at(site)).max() else panic("the yard has crocks")
-  leaves = growth.ripen(rules, warmest)
 
   var block = Block.new()
   block.fill(:paper, rectangle(0.0, 0.0, sheet.width, sheet.height))
-  block.add_framed(
-    carve_yard(seed, winter, leaves),
-    rectangle(sheet.left, sheet.top, sheet.right, sheet.bottom),
-  )
-  carve_title(edit block, seed)
-  carve_rules(edit block, rules)
-
-  // The warmest crock has every sprig that any other has.
-  absent = Microbe.all.filter(microbe => rewrite_count(leaves, microbe, warmest) == 0)
-  Print { svg: block.svg(sheet.width, sheet.height, title), absent }
+  block.add_framed(carve_yard(yard), rectangle(sheet.left, sheet.top, sheet.right, sheet.bottom))
+  carve_title(edit block, yard.seed)
+  carve_rules(edit block, yard.rules)
+  block.svg(sheet.width, sheet.height, title)
 }
 
-fn carve_yard(seed: Int, winter: Winter, leaves: [Leaf]) -> Block {
+fn carve_yard(yard: Yard) -> Block {
+  Yard { seed, winter, leaves, warmths, .. } = yard
+
   // The carver's hand has its own stream, so that a new gouge mark can't change the weather.
   var hand = random.stream(seed, 1)
   var block = Block.new()
@@ -51,9 +38,9 @@ fn carve_yard(seed: Int, winter: Winter, leaves: [Leaf]) -> Block {
   carve_earth(edit block, winter, edit hand)
   carve_snow(edit block, winter, edit hand)
   carve_snowfall(edit block, winter, edit hand)
-  for site in sites {
+  for index, site in sites {
     lid = xy(sheet.x_of(site.x), sheet.y_of(F64(site.depth)))
-    crock = Crock { lid, warmth: winter.warmth_at(site), frost_y: frost_y(winter, lid.x) }
+    crock = Crock { lid, warmth: warmths[index], frost_y: frost_y(winter, lid.x) }
     carve_crock(edit block, crock, leaves, edit hand)
     carve_tally(edit block, lid + xy(0.0, crock_height + 16.0), leaves, crock.warmth)
   }

@@ -1,6 +1,8 @@
 import ./block { Ink }
-import ./grammar { Rule }
+import ./grammar { Microbe, Rule, Rules }
+import ./growth
 import ./plane { Vec }
+import ./winter { Winter }
 
 // Each cabbage's markup from its first leaf on, which leaves out where it sits, with its warmth.
 fn cabbages(svg: Str) -> List<(Int, Text)> {
@@ -13,7 +15,7 @@ fn cabbages(svg: Str) -> List<(Int, Text)> {
 
 test "each crock shows the cabbage for the warmth at its own site" {
   winter = Winter.new(1)
-  expect cabbages(make(1, Rules.usual()).svg).map(cabbage => cabbage.0)
+  expect cabbages(make(Yard(1, Rules.usual()))).map(cabbage => cabbage.0)
     == sites.map(site => Int(winter.warmth_at(site)))
 }
 
@@ -27,7 +29,7 @@ fn printed_twigs(markup: Str) -> List<Text> {
 }
 
 test "each crock shows just the twigs that its own warmth grows, at the width that was checked" {
-  for (warmth, markup) in cabbages(make(1, Rules.usual()).svg) {
+  for (warmth, markup) in cabbages(make(Yard(1, Rules.usual()))) {
     grown = growth.ripen(Rules.usual(), warmth).flat_map(leaf => leaf.twigs).map(twig => {
       "{twig.width}: {twig.line.root.x} {twig.line.root.y} {twig.line.tip.x} {twig.line.tip.y}"
     })
@@ -50,7 +52,7 @@ test "over several winters, equal warmth prints equal veins, and more prints all
   set_time_limit(120s)
   var printed = List<(Int, Text)>()
   for seed in [1, 2, 3, 4, seed_with_a_tie()] {
-    printed.append(cabbages(make(seed, Rules.usual()).svg))
+    printed.append(cabbages(make(Yard(seed, Rules.usual()))))
   }
 
   printed.sort()
@@ -129,7 +131,7 @@ test "the tag under each crock gives its own warmth, and the sprigs that are pri
   // The second fork leaves no buds, so the later microbes run out of them.
   rules = Rules { ..Rules.usual(), fork: Rule.parse(each(Microbe.fork.usual_rule, "F[+F][-F]")) }
   crocks =
-    make(each(1, 2), rules).svg.split_text("<g class=\"cabbage\"").list()[1..].map(c => "{c}")
+    make(Yard(each(1, 2), rules)).split_text("<g class=\"cabbage\"").list()[1..].map(c => "{c}")
   expect crocks.size == 5
   for crock in crocks {
     warmth = attribute(crock, "data-warmth")?.to_int() else panic("a cabbage has a warmth")
@@ -147,7 +149,7 @@ test "the tag under each crock gives its own warmth, and the sprigs that are pri
 
 test "each panel in the margin spells its microbe, its first degree-day and its rule" {
   rules = Rules { fork: Rule.parse("F[+FX]"), curl: Rule.parse("F-<FX"), feather: Rule.parse("XF") }
-  marks = quads(make(1, rules).svg).filter(mark => mark.corners.all(v => v.y > sheet.bottom))
+  marks = quads(make(Yard(1, rules))).filter(mark => mark.corners.all(v => v.y > sheet.bottom))
   panels = marks.filter(mark => mark.color == Ink.paper.color and span(mark.corners) > 100.0)
   expect panels.size == 3
   for i, (ink, label, rule) in [

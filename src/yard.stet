@@ -1,0 +1,41 @@
+// The five crocks at the end of one winter, with all that has grown in them.
+import ./grammar { Microbe, Rules }
+import ./growth
+import ./leaves { Leaf, Warmth }
+import ./winter { Winter, sites }
+
+// `leaves` are those of the warmest crock. Each other crock has the part that its warmth paid for.
+pub type Yard {
+  pub readonly seed: Int,
+  pub readonly rules: Rules,
+  pub readonly winter: Winter,
+  pub readonly warmths: List<Warmth>,  // One for each site.
+  pub readonly warmest: Warmth,
+  pub readonly leaves: List<Leaf>,
+}
+  claim @warmths.size == sites.size
+  claim @warmths.has(@warmest) and every warmth in @warmths { warmth <= @warmest }
+
+// It can't read the clock or anything else outside, so the same arguments give the same yard.
+pub fn Yard.new(seed: Int, take rules: Rules) -> Yard uses nothing {
+  // The cabbages are cut from a growth that got as far as the warmest crock.
+  claim result.leaves == growth.ripen(rules, result.warmest)
+
+  winter = Winter.new(seed)
+  warmths = sites.map(site => winter.warmth_at(site))
+  warmest = warmths.max() else panic("the yard has crocks")
+  leaves = growth.ripen(rules, warmest)
+  Yard { seed, rules, winter, warmths, warmest, leaves }
+}
+
+// Whether any of the five crocks has a sprig of this microbe's.
+pub fn Yard.has_grown(self, microbe: Microbe) -> Bool {
+  claim result == any warmth in @warmths {
+    any leaf in @leaves {
+      any twig in leaf.twigs { twig.ripeness <= warmth and twig.cause == microbe }
+    }
+  }
+
+  // The warmest crock has every sprig that any other has.
+  @leaves.any(leaf => leaf.veins(@warmest).any(twig => twig.cause == microbe))
+}
