@@ -7,6 +7,7 @@ import ./head { grid_scale, surface }
 import ./ink { edge_width }
 import ./leaves { Leaf, Twig, Warmth }
 import ./plane { Vec, sample, xy }
+import ./sprigs { strokes }
 
 // Each microbe has an ink of its own, here and in the margin.
 pub table ink_of(microbe: Microbe) -> Ink {
@@ -69,8 +70,7 @@ fn carve_leaf(edit block: Block, leaf: Leaf, warmth: Warmth) {
   )
 
   // Older veins are printed last, so that each sprig tucks under its parent.
-  veins = leaf.veins(warmth).reversed()
-  for sprig in veins.chunks_by(twig => (twig.ripeness, twig.width)) { block.add(sprig_mark(sprig)) }
+  for stroke in strokes(leaf, warmth) { block.add(sprig_mark(stroke)) }
   block.add("</g>\n")
 }
 

@@ -3,6 +3,7 @@ import io
 import system
 import ./grammar { Microbe, Rule, Rules }
 import ./print
+import ./report
 import ./yard { Yard }
 
 // Carves an SVG print of five buried crocks after one winter.
@@ -14,7 +15,8 @@ data Options {
   fork: Text?,     // the first microbe's rule, such as "F[+FX][-FX]"
   curl: Text?,     // the second microbe's rule
   feather: Text?,  // the third microbe's rule
-  out: cli.File?,  // save the print here, in place of printing it
+  report: Bool,    // give each crock's tally as text, in place of a picture
+  out: cli.File?,  // save the picture or the report here, in place of printing it
 }
 
 Options is cli.Cli {
@@ -44,8 +46,8 @@ fn main() -> u8 {
   }
 
   yard = Yard(options.seed, rules)
-  svg = print.make(yard)
-  io.save_or_print(options.out?.path(), add => add(svg)) catch e {
+  output = if options.report { report.of_yard(yard) } else { print.make(yard) }
+  io.save_or_print(options.out?.path(), add => add(output)) catch e {
     return io.report(1, "crocks: {e}")
   }
 

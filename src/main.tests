@@ -136,3 +136,20 @@ test "a rule at both limits grows, with no warning" with scenarios {
     expect read_file("a.svg") is some(svg) and svg.contains("<title>curl, ")
   })
 }
+
+test "a report gives a line for each crock, and can be saved" with scenarios {
+  command = "--fork F[+FX][-FX] --curl 'F[--X]F+++F+++F+++<F' --report"
+  lines = """
+    winter 1, crock 1: 36 degree-days, 36 forks, 0 curls, 0 feathers, 0 unspent
+    winter 1, crock 2: 380 degree-days, 50 forks, 75 curls, 149 feathers, 106 unspent
+    winter 1, crock 3: 264 degree-days, 50 forks, 75 curls, 139 feathers, 0 unspent
+    winter 1, crock 4: 5 degree-days, 5 forks, 0 curls, 0 feathers, 0 unspent
+    winter 1, crock 5: 115 degree-days, 50 forks, 65 curls, 0 feathers, 0 unspent
+
+    """
+  with_tool(() => {
+    expect run_command(command) == CommandResult { stdout: lines }
+    expect run_command("{command} --out a.txt") == CommandResult {}
+    expect read_file("a.txt") == lines
+  })
+}

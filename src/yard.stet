@@ -2,6 +2,7 @@
 import ./grammar { Microbe, Rules }
 import ./growth
 import ./leaves { Leaf, Warmth }
+import ./sprigs { Sprig, sprigs_in }
 import ./winter { Winter, sites }
 
 // `leaves` are those of the warmest crock. Each other crock has the part that its warmth paid for.
@@ -39,3 +40,19 @@ pub fn Yard.has_grown(self, microbe: Microbe) -> Bool {
   // The warmest crock has every sprig that any other has.
   @leaves.any(leaf => leaf.veins(@warmest).any(twig => twig.cause == microbe))
 }
+
+// One crock's cabbage, lifted out of its yard. It has the part of `leaves` that `warmth` paid for.
+pub data Cabbage { seed: Int, rules: Rules, site: Size, warmth: Warmth, leaves: List<Leaf> }
+
+pub fn Yard.lift(self, site: Size) -> Cabbage {
+  require site < sites.size
+
+  // It has exactly the veins that it has in the yard.
+  claim result.leaves == @leaves and result.warmth == @warmths[site]
+
+  Cabbage { seed: @seed, rules: @rules, site, warmth: @warmths[site], leaves: @leaves }
+}
+
+pub fn Cabbage.origin(self) -> Text { "winter {@seed}, crock {@site + 1}" }
+
+pub fn Cabbage.sprigs(self) -> List<Sprig> { sprigs_in(@leaves, @warmth) }

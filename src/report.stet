@@ -1,0 +1,23 @@
+// Says in words what a picture would show.
+import ./grammar { Microbe }
+import ./sprigs { Sprig }
+import ./winter { sites }
+import ./yard { Cabbage, Yard }
+
+pub fn of_yard(yard: Yard) -> Text {
+  List.filled_by(sites.size, site => of_cabbage(yard.lift(site))).join("")
+}
+
+pub fn of_cabbage(cabbage: Cabbage) -> Text {
+  sprigs = cabbage.sprigs()
+  warmth = cabbage.warmth.with_noun("degree-day")
+
+  // A degree-day buys one sprig or nothing.
+  "{cabbage.origin()}: {warmth}, {tally(sprigs)}, {cabbage.warmth - sprigs.size} unspent\n"
+}
+
+fn tally(sprigs: [Sprig]) -> Text {
+  Microbe.all
+    .map(microbe => sprigs.count(sprig => sprig.microbe == microbe).with_noun(microbe.name))
+    .join(", ")
+}

@@ -1,0 +1,23 @@
+// A cabbage's veins, gathered into the sprigs that its degree-days bought.
+import ./grammar { Microbe }
+import ./leaves { Leaf, Twig, Warmth }
+import ./segments { Segment }
+
+// `day` is the degree-day that bought it.
+pub data Sprig { microbe: Microbe, day: Warmth, lines: Set<Segment> }
+
+// A leaf's veins in a crock of this warmth, newest first. Each list is a sprig or a piece of rib.
+pub fn strokes(leaf: Leaf, warmth: Warmth) -> List<List<Twig>> {
+  veins = leaf.veins(warmth).reversed()
+  veins.chunks_by(twig => (twig.ripeness, twig.width)).map(twigs => copy twigs)
+}
+
+// Returns none for a piece of rib.
+pub fn Sprig.of(stroke: [Twig]) -> Sprig? {
+  Twig { cause, ripeness, .. } = stroke[0]
+  Sprig { microbe: try cause, day: ripeness, lines: Set.of(stroke.map(twig => twig.line)) }
+}
+
+pub fn sprigs_in(leaves: [Leaf], warmth: Warmth) -> List<Sprig> {
+  leaves.flat_map(leaf => strokes(leaf, warmth)).filter_map(stroke => Sprig.of(stroke))
+}
