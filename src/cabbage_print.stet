@@ -17,9 +17,15 @@ pub table ink_of(microbe: Microbe) -> Ink {
 }
 
 // `foot` is where the bottom of the core goes.
-pub fn carve_cabbage(edit block: Block, foot: Vec, leaves: [Leaf], warmth: Warmth) {
+pub fn carve_cabbage(
+  edit block: Block,
+  foot: Vec,
+  leaves: [Leaf],
+  warmth: Warmth,
+  scale: F64 = 1.0,
+) {
   block.add(
-    "<g class=\"cabbage\" data-warmth=\"{warmth}\" transform=\"translate({foot.x} {foot.y}) scale(1 -1)\">\n"
+    "<g class=\"cabbage\" data-warmth=\"{warmth}\" transform=\"translate({foot.x} {foot.y}) scale({scale} {-scale})\">\n"
   )
   carve_wrapper(edit block)
   carve_core(edit block)

@@ -2,9 +2,10 @@ import cli
 import io
 import system
 import ./grammar { Microbe, Rule, Rules }
+import ./plate
 import ./print
 import ./report
-import ./yard { Yard }
+import ./yard { Pick, Yard }
 
 // Carves an SVG print of five buried crocks after one winter.
 //
@@ -15,6 +16,7 @@ data Options {
   fork: Text?,     // the first microbe's rule, such as "F[+FX][-FX]"
   curl: Text?,     // the second microbe's rule
   feather: Text?,  // the third microbe's rule
+  crock: Text?,    // carve a close-up of this crock's cabbage: 1 to 5, drift or frozen
   report: Bool,    // give each crock's tally as text, in place of a picture
   out: cli.File?,  // save the picture or the report here, in place of printing it
 }
@@ -24,6 +26,7 @@ Options is cli.Cli {
   fork as "--fork RULE",
   curl as "--curl RULE",
   feather as "--feather RULE",
+  crock as "--crock C",
   out as "-o --out"
 }
 
@@ -35,18 +38,41 @@ fn read_rule(microbe: Microbe, given: Text?) -> Rule {
   }
 }
 
-fn main() -> u8 {
-  options = cli.read<Options>("crocks") catch e { return cli.report(e) }
+fn read_pick(option: Str, given: Text?) -> Pick? {
+  Pick.parse(try given) else fail Refused { message: "{option} has to be 1 to 5, drift or frozen" }
+}
+
+// What the options ask to be shown. With no pick, it's the whole yard.
+data Request { seed: Int, rules: Rules, pick: Pick? }
+
+fn read_request(options: Options) -> Request {
+  pick = read_pick("--crock", options.crock)
   rules = Rules {
     fork: read_rule(:fork, options.fork),
     curl: read_rule(:curl, options.curl),
     feather: read_rule(:feather, options.feather),
-  } catch e {
+  }
+
+  Request { seed: options.seed, rules, pick }
+}
+
+fn show(yard: Yard, pick: Pick?, is_report: Bool) -> Text {
+  if pick is some(crock) {
+    cabbage = yard.lift(crock)
+    return if is_report { report.of_cabbage(cabbage) } else { plate.close_up(cabbage) }
+  }
+
+  if is_report { report.of_yard(yard) } else { print.make(yard) }
+}
+
+fn main() -> u8 {
+  options = cli.read<Options>("crocks") catch e { return cli.report(e) }
+  request = read_request(options) catch e {
     return io.report(2, "crocks: {system.unquoted_line(e.message)}")
   }
 
-  yard = Yard(options.seed, rules)
-  output = if options.report { report.of_yard(yard) } else { print.make(yard) }
+  yard = Yard(request.seed, request.rules)
+  output = show(yard, request.pick, options.report)
   io.save_or_print(options.out?.path(), add => add(output)) catch e {
     return io.report(1, "crocks: {e}")
   }

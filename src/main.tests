@@ -153,3 +153,47 @@ test "a report gives a line for each crock, and can be saved" with scenarios {
     expect read_file("a.txt") == lines
   })
 }
+
+test "--crock gives a report of just that crock, or a plate" with scenarios {
+  with_tool(() => {
+    expect run_command("--seed 5 --crock 5 --report") == CommandResult {
+      stdout: "winter 5, crock 5: 126 degree-days, 50 forks, 75 curls, 1 feather, 0 unspent\n",
+    }
+
+    expect run_command("--seed 5 --crock 5")
+      == CommandResult { stdout: plate.close_up(Yard(5, Rules.usual()).lift(:site(4))) }
+  })
+}
+
+test "each name picks its crock, whichever way the wind blows" with scenarios {
+  (seed, drift, frozen) = each((1, 2, 4), (2, 4, 2))
+  with_tool(() => {
+    lines = run_command("--seed {seed} --report").stdout.lines().map(line => "{line}\n")
+    names = [("1", 1), ("2", 2), ("3", 3), ("4", 4), ("5", 5), ("drift", drift), ("frozen", frozen)]
+    for (name, number) in names {
+      expect run_command("--seed {seed} --crock {name} --report").stdout == lines[number - 1]
+    }
+  })
+}
+
+test "any other crock is refused, and nothing is saved" with scenarios {
+  name = each("0", "6", "-1", "01", "+1", "1.0", "Drift", "warm", "")
+  with_tool(() => {
+    expect run_command("--crock '{name}' --out a.svg") == CommandResult {
+      exit_code: 2,
+      stderr: "crocks: --crock has to be 1 to 5, drift or frozen\n",
+    }
+
+    expect read_file("a.svg") is none
+  })
+}
+
+test "a plate's or a report's warnings judge all five crocks, shown or not" with scenarios {
+  options = each("--crock frozen", "--crock frozen --report", "--report")
+  with_tool(() => {
+    expect run_command("{options} -o a") == CommandResult {}
+    expect run_command("{options} --curl '{no_room}' -o a") == CommandResult {
+      stderr: "crocks: --curl: this rule found no room, so no crock has any curls\n",
+    }
+  })
+}

@@ -1,4 +1,5 @@
-// Carves what explains the picture: the rules in the margin, and a tally under each crock.
+// Carves what explains the picture: its title, the rules in the margin, and a tally under each
+// crock.
 import ./block { Block, Ink }
 import ./cabbage_print { ink_of }
 import ./grammar { Microbe, Rule, Rules }
@@ -7,6 +8,8 @@ import ./leaves { Leaf, Warmth }
 import ./lettering { carve_text, text_width }
 import ./plane { Vec, circle, rectangle, xy }
 import ./sheet
+
+pub const title = "One Winter, Five Crocks"
 
 const panel_top = sheet.bottom + 34.0
 const panel_bottom = sheet.height - 96.0
@@ -46,6 +49,23 @@ pub fn carve_tally(edit block: Block, top: Vec, leaves: [Leaf], warmth: Warmth) 
     )
     x += text_width("{words}   ", size) - text_width(" ", size)
   }
+}
+
+pub fn carve_title(edit block: Block, edition: Str) {
+  carve_text(
+    edit block,
+    :soot,
+    title,
+    xy(sheet.left + text_width(title, 44.0) / 2.0, sheet.top - 52.0),
+    44.0,
+  )
+  carve_text(
+    edit block,
+    :persimmon,
+    edition,
+    xy(sheet.right - text_width(edition, 26.0) / 2.0, sheet.top - 43.0),
+    26.0,
+  )
 }
 
 pub fn carve_rules(edit block: Block, rules: Rules) {

@@ -3,15 +3,12 @@ import random
 import ./block { Block }
 import ./crock_print { Crock, carve_crock, crock_height }
 import ./ground_print { carve_earth, carve_snow, frost_y }
-import ./lettering { carve_text, text_width }
-import ./margin_print { carve_rules, carve_tally }
+import ./margin_print { carve_rules, carve_tally, carve_title, title }
 import ./plane { rectangle, xy }
 import ./scenery_print { carve_scenery, carve_snowfall }
 import ./sheet
 import ./winter { sites }
 import ./yard { Yard }
-
-const title = "One Winter, Five Crocks"
 
 // It can't read the clock or anything else outside, so the same yard gives the same print.
 pub fn make(yard: Yard) -> Text uses nothing {
@@ -23,7 +20,7 @@ pub fn make(yard: Yard) -> Text uses nothing {
   var block = Block.new()
   block.fill(:paper, rectangle(0.0, 0.0, sheet.width, sheet.height))
   block.add_framed(carve_yard(yard), rectangle(sheet.left, sheet.top, sheet.right, sheet.bottom))
-  carve_title(edit block, yard.seed)
+  carve_title(edit block, "Winter {yard.seed}")
   carve_rules(edit block, yard.rules)
   block.svg(sheet.width, sheet.height, title)
 }
@@ -46,22 +43,4 @@ fn carve_yard(yard: Yard) -> Block {
   }
 
   block
-}
-
-fn carve_title(edit block: Block, seed: Int) {
-  carve_text(
-    edit block,
-    :soot,
-    title,
-    xy(sheet.left + text_width(title, 44.0) / 2.0, sheet.top - 52.0),
-    44.0,
-  )
-  edition = "Winter {seed}"
-  carve_text(
-    edit block,
-    :persimmon,
-    edition,
-    xy(sheet.right - text_width(edition, 26.0) / 2.0, sheet.top - 43.0),
-    26.0,
-  )
 }

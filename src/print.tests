@@ -1,7 +1,7 @@
 import ./block { Ink }
 import ./grammar { Microbe, Rule, Rules }
 import ./growth
-import ./plane { Vec }
+import ./reading { attribute, cuts_on, lettered, points, quads, span, spells }
 import ./winter { Winter }
 
 // Each cabbage's markup from its first leaf on, which leaves out where it sits, with its warmth.
@@ -68,56 +68,6 @@ test "over several winters, equal warmth prints equal veins, and more prints all
   }
 
   expect ties > 0
-}
-
-// A filled shape with four corners, such as a tag or one cut of a letter.
-data Quad { color: Text, corners: List<Vec> }
-
-fn attribute(markup: Str, name: Str) -> Str? { (try markup.cut_text(" {name}=\"").1).cut('"').0 }
-
-fn points(text: Str) -> List<Vec> {
-  numbers = text.words().map(word => word.to_float() else panic("a coordinate is a number"))
-  numbers.chunks(2).map(pair => xy(pair[0], pair[1]))
-}
-
-fn quads(markup: Str) -> List<Quad> {
-  markup.lines().filter_map(line => {
-    path = try (try attribute(line, "d")).strip_suffix("z")
-    if path.count(" ") != 7 { return none }
-    Quad { color: try attribute(line, "fill"), corners: points(path[1..]) }
-  })
-}
-
-fn Quad.holds(self, point: Vec) -> Bool {
-  @corners[0].x < point.x < @corners[2].x and @corners[0].y < point.y < @corners[2].y
-}
-
-// The corners of all the cuts in one ink that lie wholly on a panel.
-fn cuts_on(panel: Quad, ink: Ink, marks: [Quad]) -> List<Vec> {
-  marks
-    .filter(mark => mark.color == ink.color and mark.corners.all(corner => panel.holds(corner)))
-    .flat_map(mark => mark.corners)
-}
-
-fn span(corners: [Vec]) -> F64 {
-  xs = corners.map(corner => corner.x)
-  (xs.max() else panic("no cuts")) - (xs.min() else panic("no cuts"))
-}
-
-fn lettered(words: Str) -> List<Vec> {
-  var block = Block.new()
-  carve_text(edit block, :soot, words, xy(0.0, 0.0), 800.0)
-  quads(block.svg(1.0, 1.0, "")).flat_map(quad => quad.corners)
-}
-
-// Whether the cuts are these words, wherever they stand and at whatever size.
-fn spells(cuts: [Vec], words: Str) -> Bool {
-  model = lettered(words)
-  if cuts.size != model.size { return false }
-  scale = span(cuts) / span(model)
-  every i, cut in cuts {
-    (cut - cuts[0] - (model[i] - model[0]).scale(scale)).length() < 0.3
-  }
 }
 
 expect spells(lettered("5 forks").map(v => v.scale(0.01) + xy(7.0, 9.0)), "5 forks")

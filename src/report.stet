@@ -5,7 +5,7 @@ import ./winter { sites }
 import ./yard { Cabbage, Yard }
 
 pub fn of_yard(yard: Yard) -> Text {
-  List.filled_by(sites.size, site => of_cabbage(yard.lift(site))).join("")
+  List.filled_by(sites.size, site => of_cabbage(yard.lift(:site(site)))).join("")
 }
 
 pub fn of_cabbage(cabbage: Cabbage) -> Text {

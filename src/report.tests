@@ -1,7 +1,7 @@
 import ./grammar { Rule, Rules }
 
 test "a count of 1 takes the singular" {
-  lace = Yard(1, Rules.usual()).lift(1)
+  lace = Yard(1, Rules.usual()).lift(:drift)
   expect of_cabbage(Cabbage { ..lace, warmth: 0 })
     == "winter 1, crock 2: 0 degree-days, 0 forks, 0 curls, 0 feathers, 0 unspent\n"
   expect of_cabbage(Cabbage { ..lace, warmth: 1 })
@@ -12,6 +12,6 @@ test "a count of 1 takes the singular" {
 
 test "the degree-days of a microbe that has no room are unspent, though later ones buy sprigs" {
   rules = Rules { ..Rules.usual(), curl: Rule.parse("F[F<[X+F]++]++++++++<F+++FFX") }
-  expect of_cabbage(Yard(5, rules).lift(4))
+  expect of_cabbage(Yard(5, rules).lift(:site(4)))
     == "winter 5, crock 5: 126 degree-days, 50 forks, 0 curls, 1 feather, 75 unspent\n"
 }

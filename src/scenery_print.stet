@@ -140,7 +140,7 @@ fn carve_window(edit block: Block, corner: Vec, rows: Int) {
 }
 
 // A persimmon tree, with snow on its boughs and the last fruit left for the birds.
-fn carve_bough(edit block: Block, root: Vec, angle: F64, depth: Int, edit rng: random.Rng) {
+pub fn carve_bough(edit block: Block, root: Vec, angle: F64, depth: Int, edit rng: random.Rng) {
   length = 150.0 * F64(0.74).powi(depth) * between(edit rng, 0.85, 1.1)
   width = 30.0 * F64(0.62).powi(depth)
   tip = root + direction(angle).scale(length)

@@ -27,9 +27,9 @@ pub const sites = [
 ]
 
 // The wind blows from this side. `toward` is its direction along x.
-pub table Wind | toward: F64 | drift_site: Size {
-  west         | 1.0         | 3
-  east         | -1.0        | 1
+pub table Wind | toward: F64 | drift_site: Size | frozen_site: Size {
+  west         | 1.0         | 3                | 1
+  east         | -1.0        | 1                | 3
 }
 
 // `fallen` is the share of the winter's snow that's on the ground by this day.

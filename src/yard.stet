@@ -3,7 +3,7 @@ import ./grammar { Microbe, Rules }
 import ./growth
 import ./leaves { Leaf, Warmth }
 import ./sprigs { Sprig, sprigs_in }
-import ./winter { Winter, sites }
+import ./winter { Wind, Winter, sites }
 
 // `leaves` are those of the warmest crock. Each other crock has the part that its warmth paid for.
 pub type Yard {
@@ -41,15 +41,36 @@ pub fn Yard.has_grown(self, microbe: Microbe) -> Bool {
   @leaves.any(leaf => leaf.veins(@warmest).any(twig => twig.cause == microbe))
 }
 
+// Which crock to lift. The last two are the shallow ones, and change places with the wind.
+pub type Pick = site(Size) | drift | frozen
+
+pub table Pick.parse(word: Str) -> Pick? {
+  "1"      => :site(0)
+  "2"      => :site(1)
+  "3"      => :site(2)
+  "4"      => :site(3)
+  "5"      => :site(4)
+  "drift"  => :drift
+  "frozen" => :frozen
+  else     => none
+}
+
+fn Pick.site_in(self, wind: Wind) -> Size {
+  match self {
+    :site(site) => site
+    :drift => wind.drift_site
+    :frozen => wind.frozen_site
+  }
+}
+
 // One crock's cabbage, lifted out of its yard. It has the part of `leaves` that `warmth` paid for.
 pub data Cabbage { seed: Int, rules: Rules, site: Size, warmth: Warmth, leaves: List<Leaf> }
 
-pub fn Yard.lift(self, site: Size) -> Cabbage {
-  require site < sites.size
-
+pub fn Yard.lift(self, pick: Pick) -> Cabbage {
   // It has exactly the veins that it has in the yard.
-  claim result.leaves == @leaves and result.warmth == @warmths[site]
+  claim result.leaves == @leaves and result.warmth == @warmths[result.site]
 
+  site = pick.site_in(@winter.wind)
   Cabbage { seed: @seed, rules: @rules, site, warmth: @warmths[site], leaves: @leaves }
 }
 

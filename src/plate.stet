@@ -1,0 +1,106 @@
+// Puts a plate together: a cabbage that's been lifted out of its crock and set on the ground.
+import random
+import ./block { Block, Ink }
+import ./cabbage_print { carve_cabbage }
+import ./ground_print { across, gouge_row }
+import ./lettering { carve_text, text_width }
+import ./margin_print { carve_rules, carve_tally, carve_title, title }
+import ./plane { Vec, between, direction, rectangle, sample, xy }
+import ./scenery_print { carve_bough }
+import ./sheet
+import ./yard { Cabbage }
+
+// Two cabbages of this size just fit side by side in the frame.
+const magnification = 3.05
+
+const horizon = 1216.0
+const foot_y = 1288.0
+const tag_top = 1316.0
+const moon_y = 745.0
+const moon_radius = 585.0
+
+pub fn close_up(cabbage: Cabbage) -> Text uses nothing {
+  middle = sheet.width / 2.0
+  var picture = carve_setting([middle])
+  carve_specimen(edit picture, cabbage, middle)
+
+  var block = Block.new()
+  block.fill(:paper, rectangle(0.0, 0.0, sheet.width, sheet.height))
+  block.add_framed(picture, rectangle(sheet.left, sheet.top, sheet.right, sheet.bottom))
+  carve_title(edit block, "A close-up")
+  carve_rules(edit block, cabbage.rules)
+  block.svg(sheet.width, sheet.height, title)
+}
+
+fn carve_specimen(edit block: Block, cabbage: Cabbage, x: F64) {
+  carve_cabbage(edit block, xy(x, foot_y), cabbage.leaves, cabbage.warmth, magnification)
+  carve_tag(edit block, cabbage, x)
+}
+
+// The yard's tally at twice its size, beneath a band that says where the cabbage is from.
+fn carve_tag(edit block: Block, cabbage: Cabbage, x: F64) {
+  origin = cabbage.origin()
+  block.add("<g class=\"tag\" transform=\"translate({x} {tag_top}) scale(2)\">\n")
+  block.fill_outlined(:indigo, rectangle(-188.0, 0.0, 188.0, 26.0), 4.0)
+  carve_text(edit block, :paper, origin, xy(0.0, 13.0), min(13.0, 356.0 / text_width(origin, 1.0)))
+  carve_tally(edit block, xy(0.0, 26.0), cabbage.leaves, cabbage.warmth)
+  block.add("</g>\n")
+}
+
+// The night, the ground, and a moon behind each place where a cabbage will stand.
+fn carve_setting(places: [F64]) -> Block {
+  // It's the same in every winter, so that it favors neither side of a comparison.
+  var hand = random.new(5)
+  var block = Block.new()
+  block.fill(:indigo, rectangle(sheet.left, sheet.top, sheet.right, horizon))
+  for x in places { carve_halo(edit block, xy(x, moon_y), places, edit hand) }
+  for x in places { block.fill(:paper, ring(xy(x, moon_y), moon_radius + 8.0)) }
+  for x in places { block.fill(:straw, ring(xy(x, moon_y), moon_radius)) }
+  for x in places { carve_rays(edit block, xy(x, moon_y), edit hand) }
+
+  // One cabbage leaves room for a tree on each side.
+  if places.size == 1 {
+    carve_bough(edit block, xy(sheet.left + 190.0, horizon), -88.0, 0, edit hand)
+    carve_bough(edit block, xy(sheet.right - 190.0, horizon), -94.0, 0, edit hand)
+  }
+
+  carve_ground(edit block, edit hand)
+  block
+}
+
+fn ring(center: Vec, radius: F64) -> List<Vec> {
+  sample(240, t => center + direction(90.0 + 360.0 * t).scale(radius))
+}
+
+// Rings of light, which fade into the dark and stop where another moon's begin.
+fn carve_halo(edit block: Block, moon: Vec, places: [F64], edit rng: random.Rng) {
+  for row in 1..40 {
+    curve = ring(moon, moon_radius + 10.0 + 17.0 * F64(row))
+    for run in curve.split_where(v => places.any(x => (v.x - x).abs() < (v.x - moon.x).abs())) {
+      if row <= 6 {
+        gouge_row(edit block, :frost, run, 12, 9.0 - F64(row), edit rng)
+      } else {
+        gouge_row(edit block, :soot, run, 10, 2.0 + 0.3 * F64(row), edit rng)
+      }
+    }
+  }
+}
+
+fn carve_rays(edit block: Block, moon: Vec, edit rng: random.Rng) {
+  for ray in 0..180 {
+    outward = direction(2.0 * F64(ray))
+    tip = moon + outward.scale(moon_radius - between(edit rng, 12.0, 40.0))
+    block.nick(:persimmon, moon + outward.scale(430.0), tip, between(edit rng, 4.0, 8.0))
+  }
+}
+
+fn carve_ground(edit block: Block, edit rng: random.Rng) {
+  block.fill(:soot, rectangle(sheet.left, horizon, sheet.right, sheet.bottom))
+  block.line(:paper, [xy(sheet.left, horizon), xy(sheet.right, horizon)], 6.0)
+  for row in 1..21 {
+    level = horizon + 4.0 + 15.0 * F64(row)
+    furrow = across(x => level + 0.5 * F64(row) * (x / 150.0 + F64(row) / 5.0).sin())
+    ink = if row % 5 == 0 { Ink.straw } else { Ink.persimmon }
+    gouge_row(edit block, ink, furrow, 14, 3.5 + 0.15 * F64(row), edit rng)
+  }
+}
