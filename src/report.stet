@@ -1,4 +1,5 @@
 // Says in words what a picture would show.
+import ./comparison { Comparison }
 import ./grammar { Microbe }
 import ./sprigs { Sprig }
 import ./winter { sites }
@@ -14,6 +15,23 @@ pub fn of_cabbage(cabbage: Cabbage) -> Text {
 
   // A degree-day buys one sprig or nothing.
   "{cabbage.origin()}: {warmth}, {tally(sprigs)}, {cabbage.warmth - sprigs.size} unspent\n"
+}
+
+pub fn of_pair(left: Cabbage, right: Cabbage) -> Text {
+  comparison = Comparison(left.sprigs(), right.sprigs())
+  [
+    "left: {of_cabbage(left)}",
+    "right: {of_cabbage(right)}",
+    "shared: {tally(comparison.shared)}\n",
+    "only left: {tally(comparison.only_left)}\n",
+    "only right: {tally(comparison.only_right)}\n",
+    "{verdict(comparison)}\n",
+  ].join("")
+}
+
+pub fn verdict(comparison: Comparison) -> Text {
+  day = comparison.parting_day() else return "the same veins"
+  "they part at degree-day {day}"
 }
 
 fn tally(sprigs: [Sprig]) -> Text {
