@@ -3,14 +3,17 @@ import markup
 import math { pi }
 import ./plane { Vec }
 
-pub table Ink | color: Str {
-  paper       | "#f4ead2"
-  soot        | "#1d1c24"
-  indigo      | "#24497a"
-  frost       | "#a9c4d0"
-  persimmon   | "#c9482a"
-  straw       | "#e0a94e"
-  pine        | "#44702f"
+pub table Ink    | color: Str {
+  paper          | "#f4ead2"
+  soot           | "#1d1c24"
+  indigo         | "#24497a"
+  frost          | "#a9c4d0"
+  persimmon      | "#c9482a"
+  straw          | "#e0a94e"
+  pine           | "#44702f"
+  pale_indigo    | "#86a2c6"
+  pale_persimmon | "#e5937d"
+  pale_pine      | "#92b17f"
 }
 
 // Later marks are printed over earlier ones.

@@ -2,12 +2,13 @@
 import markup
 import math { pi }
 import ./block { Block, Ink }
+import ./comparison { has_twin, is_shared }
 import ./grammar { Microbe }
 import ./head { grid_scale, surface }
 import ./ink { edge_width }
 import ./leaves { Leaf, Twig, Warmth }
 import ./plane { Vec, sample, xy }
-import ./sprigs { strokes }
+import ./sprigs { Sprig, strokes }
 
 // Each microbe has an ink of its own, here and in the margin.
 pub table ink_of(microbe: Microbe) -> Ink {
@@ -16,13 +17,22 @@ pub table ink_of(microbe: Microbe) -> Ink {
   :feather => :indigo
 }
 
-// `foot` is where the bottom of the core goes.
+// The ink of a sprig that the other cabbage on a plate has too.
+pub table tint_of(microbe: Microbe) -> Ink {
+  :fork    => :pale_pine
+  :curl    => :pale_persimmon
+  :feather => :pale_indigo
+}
+
+// `foot` is where the bottom of the core goes. `against` has the sprigs of the cabbage that this
+// one is compared with, if any.
 pub fn carve_cabbage(
   edit block: Block,
   foot: Vec,
   leaves: [Leaf],
   warmth: Warmth,
   scale: F64 = 1.0,
+  against: [Sprig] = [],
 ) {
   block.add(
     "<g class=\"cabbage\" data-warmth=\"{warmth}\" transform=\"translate({foot.x} {foot.y}) scale({scale} {-scale})\">\n"
@@ -31,7 +41,7 @@ pub fn carve_cabbage(
   carve_core(edit block)
 
   // Veins may grow anywhere in a leaf, so the leaves come last.
-  for leaf in leaves { carve_leaf(edit block, leaf, warmth) }
+  for leaf in leaves { carve_leaf(edit block, leaf, warmth, against) }
   block.add("</g>\n")
 }
 
@@ -66,7 +76,7 @@ fn carve_core(edit block: Block) {
 
 // The leaf and its veins are written in the grid's own whole numbers, so that what's true of them
 // on the grid is true in the file.
-fn carve_leaf(edit block: Block, leaf: Leaf, warmth: Warmth) {
+fn carve_leaf(edit block: Block, leaf: Leaf, warmth: Warmth, against: [Sprig]) {
   edge = leaf.outline.map(side => "{side.root.x} {side.root.y}").join(" ")
   block.add(
     "<g class=\"leaf\" fill=\"none\" pointer-events=\"painted\" transform=\"scale({1.0 / grid_scale})\">\n"
@@ -76,14 +86,27 @@ fn carve_leaf(edit block: Block, leaf: Leaf, warmth: Warmth) {
   )
 
   // Older veins are printed last, so that each sprig tucks under its parent.
-  for stroke in strokes(leaf, warmth) { block.add(sprig_mark(stroke)) }
+  for stroke in strokes(leaf, warmth) {
+    block.add(sprig_mark(stroke, vein_ink(Sprig.of(stroke), against)))
+  }
+
   block.add("</g>\n")
 }
 
+// `vein` is none for a piece of rib.
+fn vein_ink(vein: Sprig?, against: [Sprig]) -> Ink {
+  // Rule 10. A sprig is pale exactly when it's shared, and ribs stay black.
+  claim (result is :pale_pine | :pale_persimmon | :pale_indigo)
+    == (vein is some(sprig) and has_twin(sprig, against))
+  claim (result == :soot) == (vein is none)
+
+  sprig = vein else return :soot
+  if is_shared(sprig, against) { tint_of(sprig.microbe) } else { ink_of(sprig.microbe) }
+}
+
 // A browser shows the title when the pointer rests on the sprig.
-fn sprig_mark(sprig: [Twig]) -> Html {
+fn sprig_mark(sprig: [Twig], ink: Ink) -> Html {
   Twig { width, cause, ripeness, .. } = sprig[0]
-  ink = cause.map(microbe => ink_of(microbe)) else Ink.soot
   title = cause.map(microbe => "{microbe.name}, degree-day {ripeness}") else "rib"
   data = sprig
     .map(twig => "M{twig.line.root.x} {twig.line.root.y} {twig.line.tip.x} {twig.line.tip.y}")

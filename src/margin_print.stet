@@ -13,7 +13,8 @@ pub const title = "One Winter, Five Crocks"
 
 const panel_top = sheet.bottom + 34.0
 const panel_bottom = sheet.height - 96.0
-const panel_gap = 30.0
+pub const panel_gap = 30.0
+pub const panel_width = (sheet.right - sheet.left - 2.0 * panel_gap) / 3.0
 const picture_size = 184.0
 
 // How many times this microbe has rewritten a bud in a crock of this warmth.
@@ -68,12 +69,13 @@ pub fn carve_title(edit block: Block, edition: Str) {
   )
 }
 
+pub fn panel_left(column: Int) -> F64 { sheet.left + F64(column) * (panel_width + panel_gap) }
+
 pub fn carve_rules(edit block: Block, rules: Rules) {
-  width = (sheet.right - sheet.left - 2.0 * panel_gap) / 3.0
   for index, microbe in Microbe.all {
-    left = sheet.left + F64(index) * (width + panel_gap)
-    block.fill_outlined(:paper, rectangle(left, panel_top, left + width, panel_bottom), 4.0)
-    carve_panel(edit block, microbe, rules.of(microbe), left, width)
+    left = panel_left(index)
+    block.fill_outlined(:paper, rectangle(left, panel_top, left + panel_width, panel_bottom), 4.0)
+    carve_panel(edit block, microbe, rules.of(microbe), left, panel_width)
   }
 
   key = "Each degree-day of warmth buys one rewrite      X bud    F twig    + - turn    < shorten    [ ] branch"

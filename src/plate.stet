@@ -1,13 +1,17 @@
-// Puts a plate together: a cabbage that's been lifted out of its crock and set on the ground.
+// Puts a plate together: one cabbage or two, lifted out of their crocks and set on the ground.
 import random
 import ./block { Block, Ink }
 import ./cabbage_print { carve_cabbage }
+import ./comparison { Comparison }
 import ./ground_print { across, gouge_row }
+import ./key_print { carve_key, key_height }
 import ./lettering { carve_text, text_width }
 import ./margin_print { carve_rules, carve_tally, carve_title, title }
 import ./plane { Vec, between, direction, rectangle, sample, xy }
+import ./report
 import ./scenery_print { carve_bough }
 import ./sheet
+import ./sprigs { Sprig }
 import ./yard { Cabbage }
 
 // Two cabbages of this size just fit side by side in the frame.
@@ -22,18 +26,46 @@ const moon_radius = 585.0
 pub fn close_up(cabbage: Cabbage) -> Text uses nothing {
   middle = sheet.width / 2.0
   var picture = carve_setting([middle])
-  carve_specimen(edit picture, cabbage, middle)
+  carve_specimen(edit picture, cabbage, middle, against: [])
 
-  var block = Block.new()
-  block.fill(:paper, rectangle(0.0, 0.0, sheet.width, sheet.height))
-  block.add_framed(picture, rectangle(sheet.left, sheet.top, sheet.right, sheet.bottom))
-  carve_title(edit block, "A close-up")
+  var block = framed(picture, "A close-up", sheet.height)
   carve_rules(edit block, cabbage.rules)
   block.svg(sheet.width, sheet.height, title)
 }
 
-fn carve_specimen(edit block: Block, cabbage: Cabbage, x: F64) {
-  carve_cabbage(edit block, xy(x, foot_y), cabbage.leaves, cabbage.warmth, magnification)
+pub fn of_pair(left: Cabbage, right: Cabbage) -> Text uses nothing {
+  (left_sprigs, right_sprigs) = (left.sprigs(), right.sprigs())
+  quarter = (sheet.right - sheet.left) / 4.0
+  (left_x, right_x) = (sheet.left + quarter, sheet.right - quarter)
+  var picture = carve_setting([left_x, right_x])
+  carve_specimen(edit picture, left, left_x, against: right_sprigs)
+  carve_specimen(edit picture, right, right_x, against: left_sprigs)
+
+  height = sheet.height + key_height
+  var block = framed(picture, "A comparison", height)
+  carve_key(edit block, report.verdict(Comparison(left_sprigs, right_sprigs)))
+  block.add("<g transform=\"translate(0 {key_height})\">\n")
+  carve_rules(edit block, left.rules)
+  block.add("</g>\n")
+  block.svg(sheet.width, height, title)
+}
+
+// A sheet with its picture and its title, and an empty margin.
+fn framed(picture: Block, edition: Str, height: F64) -> Block {
+  var block = Block.new()
+  block.fill(:paper, rectangle(0.0, 0.0, sheet.width, height))
+  block.add_framed(picture, rectangle(sheet.left, sheet.top, sheet.right, sheet.bottom))
+  carve_title(edit block, edition)
+  block
+}
+
+fn carve_specimen(edit block: Block, cabbage: Cabbage, x: F64, against: [Sprig]) {
+  // Rule 9. What it's set against has no say in which veins are carved.
+  claim before carve_cabbage(_, _, leaves, warmth, _, _) {
+    leaves == cabbage.leaves and warmth == cabbage.warmth
+  }
+
+  carve_cabbage(edit block, xy(x, foot_y), cabbage.leaves, cabbage.warmth, magnification, against)
   carve_tag(edit block, cabbage, x)
 }
 
