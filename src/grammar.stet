@@ -32,6 +32,10 @@ pub type Rule {
 
 pub fn Rule.joints(self) -> List<Vec> { [xy(0.0, 0.0)] + @steps.map(step => step.to) }
 
+pub fn Rule.is_same_as(self, other: Rule) -> Bool {
+  @text.replace(" ", "") == other.text.replace(" ", "")
+}
+
 pub data Rules { fork: Rule, curl: Rule, feather: Rule }
 
 pub fn Rules.of(self, microbe: Microbe) -> read Rule {

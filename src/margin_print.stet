@@ -71,15 +71,38 @@ pub fn carve_title(edit block: Block, edition: Str) {
 
 pub fn panel_left(column: Int) -> F64 { sheet.left + F64(column) * (panel_width + panel_gap) }
 
-pub fn carve_rules(edit block: Block, rules: Rules) {
-  for index, microbe in Microbe.all {
-    left = panel_left(index)
-    block.fill_outlined(:paper, rectangle(left, panel_top, left + panel_width, panel_bottom), 4.0)
-    carve_panel(edit block, microbe, rules.of(microbe), left, panel_width)
+pub fn carve_rules(edit block: Block, rules: Rules) { carve_both_rules(edit block, rules, rules) }
+
+// The height that a second row of panels adds to the margin, if the two sides need one.
+pub fn second_row_height(left: Rules, right: Rules) -> F64 {
+  are_same = Microbe.all.all(microbe => left.of(microbe).is_same_as(right.of(microbe)))
+  if are_same { 0.0 } else { panel_bottom - panel_top + panel_gap }
+}
+
+// `side` says whose rule it shows, where the margin has two rows.
+data Panel { left: F64, top: F64, bottom: F64, side: Text? }
+
+// Each microbe has a column, with the right's rule beneath the left's if they differ.
+pub fn carve_both_rules(edit block: Block, left: Rules, right: Rules) {
+  drop = second_row_height(left, right)
+  for column, microbe in Microbe.all {
+    ours = left.of(microbe)
+    theirs = right.of(microbe)
+    upper = Panel { left: panel_left(column), top: panel_top, bottom: panel_bottom, side: "left" }
+    lower = Panel { ..upper, top: panel_top + drop, bottom: panel_bottom + drop, side: "right" }
+    if ours.is_same_as(theirs) {
+      // Their spaces may differ, and the choice of spelling mustn't depend on which side is which.
+      rule = if ours.text >= theirs.text { ours } else { theirs }
+      side: Text? = if drop > 0.0 { "both" } else { none }
+      carve_panel(edit block, microbe, rule, Panel { ..upper, bottom: lower.bottom, side })
+    } else {
+      carve_panel(edit block, microbe, ours, upper)
+      carve_panel(edit block, microbe, theirs, lower)
+    }
   }
 
   key = "Each degree-day of warmth buys one rewrite      X bud    F twig    + - turn    < shorten    [ ] branch"
-  carve_text(edit block, :soot, key, xy(sheet.width / 2.0, panel_bottom + 44.0), 16.0)
+  carve_text(edit block, :soot, key, xy(sheet.width / 2.0, panel_bottom + drop + 44.0), 16.0)
 }
 
 table brine(microbe: Microbe) -> Str {
@@ -88,10 +111,13 @@ table brine(microbe: Microbe) -> Str {
   :feather => "sour"
 }
 
-fn carve_panel(edit block: Block, microbe: Microbe, rule: Rule, left: F64, width: F64) {
+fn carve_panel(edit block: Block, microbe: Microbe, rule: Rule, panel: Panel) {
+  Panel { left, top, bottom, side } = panel
+  block.fill_outlined(:paper, rectangle(left, top, left + panel_width, bottom), 4.0)
+
   ink = ink_of(microbe)
-  middle = (panel_top + panel_bottom) / 2.0 - 22.0
-  block.fill(ink, rectangle(left + 10.0, panel_top + 10.0, left + 270.0, panel_bottom - 54.0))
+  middle = (top + bottom) / 2.0 - 22.0
+  block.fill(ink, rectangle(left + 10.0, top + 10.0, left + 270.0, bottom - 54.0))
   carve_text(edit block, :paper, microbe.name, xy(left + 140.0, middle - 50.0), 30.0)
   carve_text(edit block, :paper, "{brine(microbe)} brine", xy(left + 140.0, middle + 6.0), 16.0)
   carve_text(edit block, :paper, "from degree-day", xy(left + 140.0, middle + 42.0), 13.0)
@@ -103,6 +129,11 @@ fn carve_panel(edit block: Block, microbe: Microbe, rule: Rule, left: F64, width
     20.0,
   )
 
+  if side is some(word) {
+    block.fill(:soot, rectangle(left + 280.0, top + 10.0, left + 424.0, top + 58.0))
+    carve_text(edit block, :paper, word, xy(left + 352.0, top + 34.0), 22.0)
+  }
+
   block.add(
     "<g class=\"rule\" pointer-events=\"painted\"><title>{microbe.name}: X becomes {rule.text}</title>\n"
   )
@@ -113,8 +144,8 @@ fn carve_panel(edit block: Block, microbe: Microbe, rule: Rule, left: F64, width
   carve_sprig(edit block, ink, rule, xy(left + 545.0, middle - 4.0))
   block.add("</g>\n")
 
-  size = min(18.0, (width - 40.0) / text_width(rule.text, 1.0))
-  carve_text(edit block, ink, rule.text, xy(left + width / 2.0, panel_bottom - 27.0), size)
+  size = min(18.0, (panel_width - 40.0) / text_width(rule.text, 1.0))
+  carve_text(edit block, ink, rule.text, xy(left + panel_width / 2.0, bottom - 27.0), size)
 }
 
 fn carve_arrow(edit block: Block, tail: Vec) {

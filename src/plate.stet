@@ -6,7 +6,9 @@ import ./comparison { Comparison }
 import ./ground_print { across, gouge_row }
 import ./key_print { carve_key, key_height }
 import ./lettering { carve_text, text_width }
-import ./margin_print { carve_rules, carve_tally, carve_title, title }
+import ./margin_print {
+  carve_both_rules, carve_rules, carve_tally, carve_title, second_row_height, title,
+}
 import ./plane { Vec, between, direction, rectangle, sample, xy }
 import ./report
 import ./scenery_print { carve_bough }
@@ -41,11 +43,11 @@ pub fn of_pair(left: Cabbage, right: Cabbage) -> Text uses nothing {
   carve_specimen(edit picture, left, left_x, against: right_sprigs)
   carve_specimen(edit picture, right, right_x, against: left_sprigs)
 
-  height = sheet.height + key_height
+  height = sheet.height + key_height + second_row_height(left.rules, right.rules)
   var block = framed(picture, "A comparison", height)
   carve_key(edit block, report.verdict(Comparison(left_sprigs, right_sprigs)))
   block.add("<g transform=\"translate(0 {key_height})\">\n")
-  carve_rules(edit block, left.rules)
+  carve_both_rules(edit block, left.rules, right.rules)
   block.add("</g>\n")
   block.svg(sheet.width, height, title)
 }
