@@ -43,8 +43,8 @@ None.
 - A rule's length is judged before anything else about it. Every X counts, even one that repeats a
   bud, and a character is a Unicode code point. Only the first bad rule is named, in the order fork,
   curl, feather, and the left's before the right's.
-- A crock is named by just `1` to `5`, `drift` or `frozen`, so `01` and `Drift` are refused. A bad
-  crock is reported first, then a missing `--crock`, and then a bad rule.
+- A crock is named by just `1` to `5`, `drift` or `frozen`, so `01` and `Drift` are refused. A
+  missing `--crock` is reported first, then a bad crock, and then a bad rule.
 - The warnings come after the print, plate or report, in the order fork, curl, feather. A microbe
   gets one even if it's the earlier microbes that left it no room.
 - A print, plate or report that can't be saved exits with 1, and gives only that error.

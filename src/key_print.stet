@@ -17,7 +17,13 @@ pub const key_height = bottom - top + panel_gap
 pub fn carve_key(edit block: Block, verdict: Str) {
   block.add("<g class=\"key\">\n")
   carve_entry(edit block, 0, Microbe.all.map(tint_of), "pale sprigs", "are shared by both cabbages")
-  carve_entry(edit block, 1, Microbe.all.map(ink_of), "full ink", "is in only that cabbage")
+  carve_entry(
+    edit block,
+    1,
+    Microbe.all.map(ink_of),
+    "sprigs in full ink",
+    "are in only one cabbage",
+  )
 
   left = panel_left(2)
   block.fill_outlined(:soot, rectangle(left, top, left + panel_width, bottom), 4.0)

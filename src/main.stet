@@ -5,20 +5,33 @@ import ./grammar { Microbe, Rule, Rules }
 import ./plate
 import ./print
 import ./report
-import ./yard { Pick, Yard }
+import ./yard { Cabbage, Pick, Yard }
 
-// Carves an SVG print of five buried crocks after one winter.
+// Carves an SVG print of five buried crocks after one winter, or a plate of one cabbage or two.
 //
 // A rule says what a bud turns into: F grows a twig, X leaves a new bud, + and - turn by 20
 // degrees, < makes later twigs a fifth shorter, and [ ] enclose a side branch.
+//
+// C is a crock: 1 to 5 from the left, or drift or frozen for the shallow one that's beneath the
+// drift or isn't. With --crock, any --against- option puts a second cabbage to the right. Whatever
+// those options don't give is as on the left. A sprig is shared, and printed pale, if the other
+// cabbage has one of the same microbe with the same twigs in the same places.
+//
+// A report has a line for each crock, or just for --crock's. A comparison's also counts the shared
+// and unshared sprigs, and gives the degree-day at which the two cabbages part.
 data Options {
-  seed: Int = 1,   // which winter
-  fork: Text?,     // the first microbe's rule, such as "F[+FX][-FX]"
-  curl: Text?,     // the second microbe's rule
-  feather: Text?,  // the third microbe's rule
-  crock: Text?,    // carve a close-up of this crock's cabbage: 1 to 5, drift or frozen
-  report: Bool,    // give each crock's tally as text, in place of a picture
-  out: cli.File?,  // save the picture or the report here, in place of printing it
+  seed: Int = 1,           // which winter
+  fork: Text?,             // the first microbe's rule, such as "F[+FX][-FX]"
+  curl: Text?,             // the second microbe's rule
+  feather: Text?,          // the third microbe's rule
+  crock: Text?,            // show a close-up of this crock's cabbage, in place of the yard
+  against_crock: Text?,    // the right cabbage's crock
+  against_seed: Int?,      // its winter
+  against_fork: Text?,     // its first microbe's rule
+  against_curl: Text?,     // its second microbe's rule
+  against_feather: Text?,  // its third microbe's rule
+  report: Bool,            // count the sprigs as text, in place of any picture
+  out: cli.File?,          // save the picture or the report here, in place of printing it
 }
 
 Options is cli.Cli {
@@ -27,42 +40,114 @@ Options is cli.Cli {
   curl as "--curl RULE",
   feather as "--feather RULE",
   crock as "--crock C",
+  against_crock as "--against-crock C",
+  against_fork as "--against-fork RULE",
+  against_curl as "--against-curl RULE",
+  against_feather as "--against-feather RULE",
   out as "-o --out"
 }
 
+// `prefix` is how the names of a side's options begin.
+table Side | prefix: Str {
+  left     | "--"
+  right    | "--against-"
+}
+
+// Where a cabbage comes from.
+data Source { seed: Int, rules: Rules, pick: Pick }
+
+type Request =
+  | whole_yard(seed: Int, rules: Rules)
+  | close_up(Source)
+  | pair(left: Source, right: Source)
+
 type Refused { message: Text }
 
-fn read_rule(microbe: Microbe, given: Text?) -> Rule {
+fn read_rule(side: Side, microbe: Microbe, given: Text?) -> Rule {
   Rule.parse(given else microbe.usual_rule) catch e {
-    fail Refused { message: "--{microbe.name}: {e.message}" }
+    fail Refused { message: "{side.prefix}{microbe.name}: {e.message}" }
   }
 }
 
-fn read_pick(option: Str, given: Text?) -> Pick? {
-  Pick.parse(try given) else fail Refused { message: "{option} has to be 1 to 5, drift or frozen" }
+fn read_pick(side: Side, given: Text?) -> Pick? {
+  Pick.parse(try given)
+    else fail Refused { message: "{side.prefix}crock has to be 1 to 5, drift or frozen" }
 }
 
-// What the options ask to be shown. With no pick, it's the whole yard.
-data Request { seed: Int, rules: Rules, pick: Pick? }
+// The name of the first option that asks for a comparison.
+fn Options.first_against(self) -> Text? {
+  if @against_crock is not none { return "--against-crock" }
+  if @against_seed is not none { return "--against-seed" }
+  if @against_fork is not none { return "--against-fork" }
+  if @against_curl is not none { return "--against-curl" }
+  if @against_feather is not none { return "--against-feather" }
+  none
+}
 
 fn read_request(options: Options) -> Request {
-  pick = read_pick("--crock", options.crock)
-  rules = Rules {
-    fork: read_rule(:fork, options.fork),
-    curl: read_rule(:curl, options.curl),
-    feather: read_rule(:feather, options.feather),
+  against = options.first_against()
+  if against is some(name) and options.crock is none {
+    fail Refused { message: "{name} needs --crock, to say which cabbage goes on the left" }
   }
 
-  Request { seed: options.seed, rules, pick }
+  left_pick = read_pick(:left, options.crock)
+  right_pick = read_pick(:right, options.against_crock)
+  rules = Rules {
+    fork: read_rule(:left, :fork, options.fork),
+    curl: read_rule(:left, :curl, options.curl),
+    feather: read_rule(:left, :feather, options.feather),
+  }
+
+  pick = left_pick else return :whole_yard(options.seed, rules)
+  left = Source { seed: options.seed, rules, pick }
+  if against is none { return :close_up(left) }
+
+  right = Source {
+    seed: options.against_seed else options.seed,
+    rules: Rules {
+      fork: read_rule(:right, :fork, options.against_fork else options.fork),
+      curl: read_rule(:right, :curl, options.against_curl else options.curl),
+      feather: read_rule(:right, :feather, options.against_feather else options.feather),
+    },
+    pick: right_pick else pick,
+  }
+
+  :pair(left, right)
 }
 
-fn show(yard: Yard, pick: Pick?, is_report: Bool) -> Text {
-  if pick is some(crock) {
-    cabbage = yard.lift(crock)
-    return if is_report { report.of_cabbage(cabbage) } else { plate.close_up(cabbage) }
-  }
+data Answer { output: Text, warnings: List<Text> }
 
-  if is_report { report.of_yard(yard) } else { print.make(yard) }
+fn answer(request: Request, is_report: Bool) -> Answer uses nothing {
+  match request {
+    :whole_yard(seed, rules) => {
+      yard = Yard(seed, rules)
+      output = if is_report { report.of_yard(yard) } else { print.make(yard) }
+      Answer { output, warnings: warnings_of(yard, :left) }
+    }
+    :close_up(source) => {
+      (cabbage, warnings) = grow(source, :left)
+      output = if is_report { report.of_cabbage(cabbage) } else { plate.close_up(cabbage) }
+      Answer { output, warnings }
+    }
+    :pair(left_source, right_source) => {
+      (left, left_warnings) = grow(left_source, :left)
+      (right, right_warnings) = grow(right_source, :right)
+      output = if is_report { report.of_pair(left, right) } else { plate.of_pair(left, right) }
+      Answer { output, warnings: left_warnings + right_warnings }
+    }
+  }
+}
+
+// The whole yard is grown, since the warnings judge all five crocks.
+fn grow(source: Source, side: Side) -> (Cabbage, List<Text>) {
+  yard = Yard(source.seed, source.rules)
+  (yard.lift(source.pick), warnings_of(yard, side))
+}
+
+fn warnings_of(yard: Yard, side: Side) -> List<Text> {
+  Microbe.all.filter(microbe => not yard.has_grown(microbe)).map(microbe => {
+    "{side.prefix}{microbe.name}: this rule found no room, so no crock has any {microbe.name}s"
+  })
 }
 
 fn main() -> u8 {
@@ -71,17 +156,11 @@ fn main() -> u8 {
     return io.report(2, "crocks: {system.unquoted_line(e.message)}")
   }
 
-  yard = Yard(request.seed, request.rules)
-  output = show(yard, request.pick, options.report)
+  Answer { output, warnings } = answer(request, options.report)
   io.save_or_print(options.out?.path(), add => add(output)) catch e {
     return io.report(1, "crocks: {e}")
   }
 
-  for microbe in Microbe.all {
-    if yard.has_grown(microbe) { continue }
-    name = microbe.name
-    io.print_error("crocks: --{name}: this rule found no room, so no crock has any {name}s")
-  }
-
+  for warning in warnings { io.print_error("crocks: {warning}") }
   0
 }

@@ -197,3 +197,136 @@ test "a plate's or a report's warnings judge all five crocks, shown or not" with
     }
   })
 }
+
+test "each side has its own winter's drift crock" with scenarios {
+  with_tool(() => {
+    run = run_command("--crock drift --against-seed 2 --report")
+    expect run == CommandResult {
+      stdout: """
+        left: winter 1, crock 2: 380 degree-days, 50 forks, 75 curls, 255 feathers, 0 unspent
+        right: winter 2, crock 4: 365 degree-days, 50 forks, 75 curls, 240 feathers, 0 unspent
+        shared: 50 forks, 75 curls, 240 feathers
+        only left: 0 forks, 0 curls, 15 feathers
+        only right: 0 forks, 0 curls, 0 feathers
+        they part at degree-day 366
+
+        """,
+    }
+  })
+}
+
+test "a feather can be shared though the curls before it aren't" with scenarios {
+  with_tool(() => {
+    run = run_command("--crock 3 --against-curl 'F[--X]F+++F+++F+++<F' --report")
+    expect run == CommandResult {
+      stdout: """
+        left: winter 1, crock 3: 264 degree-days, 50 forks, 75 curls, 139 feathers, 0 unspent
+        right: winter 1, crock 3: 264 degree-days, 50 forks, 75 curls, 139 feathers, 0 unspent
+        shared: 50 forks, 0 curls, 23 feathers
+        only left: 0 forks, 75 curls, 116 feathers
+        only right: 0 forks, 75 curls, 116 feathers
+        they part at degree-day 51
+
+        """,
+    }
+  })
+}
+
+test "two rules that draw the same twigs in another order give the same veins" with scenarios {
+  with_tool(() => {
+    run = run_command("--crock 1 --fork 'F[+FX][-FX]' --against-fork 'F[-FX][+FX]' --report")
+    expect run == CommandResult {
+      stdout: """
+        left: winter 1, crock 1: 36 degree-days, 36 forks, 0 curls, 0 feathers, 0 unspent
+        right: winter 1, crock 1: 36 degree-days, 36 forks, 0 curls, 0 feathers, 0 unspent
+        shared: 36 forks, 0 curls, 0 feathers
+        only left: 0 forks, 0 curls, 0 feathers
+        only right: 0 forks, 0 curls, 0 feathers
+        the same veins
+
+        """,
+    }
+  })
+}
+
+test "the right's rule is warned about by its own option" with scenarios {
+  with_tool(() => {
+    run = run_command("--crock frozen --against-crock drift --against-feather '{no_room}' --report")
+    expect run == CommandResult {
+      stdout: """
+        left: winter 1, crock 4: 5 degree-days, 5 forks, 0 curls, 0 feathers, 0 unspent
+        right: winter 1, crock 2: 380 degree-days, 50 forks, 75 curls, 0 feathers, 255 unspent
+        shared: 5 forks, 0 curls, 0 feathers
+        only left: 0 forks, 0 curls, 0 feathers
+        only right: 45 forks, 75 curls, 0 feathers
+        they part at degree-day 6
+
+        """,
+      stderr: "crocks: --against-feather: this rule found no room, so no crock has any feathers\n",
+    }
+  })
+}
+
+test "a comparison's plate can be saved" with scenarios {
+  yard = Yard(1, Rules.usual())
+  with_tool(() => {
+    expect run_command("--crock 1 --against-crock 5 --out plate.svg") == CommandResult {}
+    expect read_file("plate.svg") == plate.of_pair(yard.lift(:site(0)), yard.lift(:site(4)))
+  })
+}
+
+test "each --against- option changes one thing, and the rest is as on the left" with scenarios {
+  left = "--seed 3 --crock 3 --fork F[+FX][-FX] --curl FX+F --feather F[++F]FX"
+  (option, value) =
+    each(("crock", "2"), ("seed", "-4"), ("fork", "FX"), ("curl", "FX"), ("feather", "FX"))
+  with_tool(() => {
+    spelled_out = "{left.replace("--", "--against-")} --against-{option} {value}"
+    run = run_command("{left} --against-{option} {value}")
+    expect run.exit_code == 0 and run == run_command("{left} {spelled_out}")
+    expect run != run_command("{left} {left.replace("--", "--against-")}")
+  })
+}
+
+test "an --against- option needs --crock" with scenarios {
+  option = each("crock 2", "crock 9", "seed 2", "fork FX", "curl FX", "feather FY")
+  with_tool(() => {
+    expect run_command("--against-{option} {each("", "--report")} --out a") == CommandResult {
+      exit_code: 2,
+      stderr: "crocks: --against-{option.cut(' ').0} needs --crock, to say which cabbage goes on the left\n",
+    }
+
+    expect read_file("a") is none
+  })
+}
+
+test "the right's crock and rules are judged like the left's, and after them" with scenarios {
+  long = "F".repeat(301)
+  with_tool(() => {
+    expect run_command("--crock 1 --against-crock 6 --out a") == CommandResult {
+      exit_code: 2,
+      stderr: "crocks: --against-crock has to be 1 to 5, drift or frozen\n",
+    }
+
+    expect run_command("--crock 1 --against-fork FY --feather {long} --out a")
+      == too_long("--feather")
+    expect run_command("--crock 1 --against-feather FY --against-curl {long} --out a")
+      == too_long("--against-curl")
+    expect read_file("a") is none
+  })
+}
+
+test "the right's warnings follow the left's, even for a rule taken from the left" with scenarios {
+  with_tool(() => {
+    expect run_command(
+      "--crock frozen --curl '{no_room}' --against-fork '{no_room}' {each("", "--report")} -o a"
+    )
+      == CommandResult {
+        stderr: """
+          crocks: --curl: this rule found no room, so no crock has any curls
+          crocks: --against-fork: this rule found no room, so no crock has any forks
+          crocks: --against-curl: this rule found no room, so no crock has any curls
+
+          """,
+      }
+  })
+}

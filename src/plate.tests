@@ -77,7 +77,7 @@ test "the key explains both inks, with samples, and gives the report's last line
   expect panels.size == 3
   for i, (heading, meaning) in [
     ("pale sprigs", "are shared by both cabbages"),
-    ("full ink", "is in only that cabbage"),
+    ("sprigs in full ink", "are in only one cabbage"),
   ] {
     cuts = cuts_on(panels[i], :soot, marks)
     expect spells(cuts[..lettered(heading).size], heading)
