@@ -34,25 +34,25 @@ const all = selector => [...document.querySelectorAll(selector)];
 """
 
 
-def ask(expression, seed, rules=()):
+def ask(expression, seed, rules=(), more=()):
     """The value of a JavaScript expression, on a page that shows the print at twice its size."""
     with tempfile.TemporaryDirectory(ignore_cleanup_errors=True) as folder:
         page = Path(folder, "print.html")
         page.write_text(
-            f'<body style="margin: 0; width: 4480px">{printed.svg(seed, rules).decode()}'
+            f'<body style="margin: 0; width: 4480px">{printed.svg(seed, rules, more).decode()}'
             f"<script>{HELPERS} document.body.textContent = JSON.stringify({expression})</script>"
         )
-        options = ["--headless", "--no-sandbox", "--window-size=4600,4200", f"--user-data-dir={folder}"]
+        options = ["--headless", "--no-sandbox", "--window-size=4600,5200", f"--user-data-dir={folder}"]
         shown = subprocess.run([BROWSER, *options, "--dump-dom", page.as_uri()], check=True, capture_output=True)
     return json.loads(re.search(r"<body.*?>(.*)</body>", shown.stdout.decode(), re.DOTALL)[1])
 
 
-def check_titles(seed, rules):
+def check_titles(seed, rules, more=()):
     """All along a sprig the pointer shows its title, or that of a vein that it's tucked under."""
     found = ask("""
       all(".leaf path, .rule path[fill='none']").map(vein =>
         [vein.closest(":has(> title)").querySelector("title").textContent, spots(vein).map(title_at)])
-    """, seed, rules)
+    """, seed, rules, more)
     assert len(found) > 500
     titles = {title for title, _ in found}
     lost = [
@@ -62,13 +62,13 @@ def check_titles(seed, rules):
     assert not lost, f"in winter {seed}, the pointer misses {lost}"
 
 
-def check_nothing_hides(seed, rules):
+def check_nothing_hides(seed, rules, more=()):
     """Only other veins of its leaf, and the see-through ice with its rim, are printed over a sprig."""
     hidden = ask("""
       all(".leaf path").filter(vein => vein.textContent != "rib" && marks_over(vein).some(mark =>
         mark.parentNode != vein.parentNode && !mark.matches("[fill-opacity], [fill-opacity] + [fill='none']")
       )).map(vein => vein.textContent)
-    """, seed, rules)
+    """, seed, rules, more)
     assert not hidden, f"in winter {seed}, something is printed over {hidden}"
 
 
@@ -89,3 +89,8 @@ assert ask("""
 for seed, rules in [(2, []), (7, ["FX"] * 3), (210_679, ["F[+FX][-FX]", "++++++FX", "F[++F][--F]FX"])]:
     check_titles(seed, rules)
     check_nothing_hides(seed, rules)
+
+# Sprigs keep their titles on a plate, whether they're pale or not.
+comparison = ["--crock=5", "--against-crock=3", "--against-curl=F[--X]F+++F+++F+++<F"]
+check_titles(1, [], comparison)
+check_nothing_hides(1, [], comparison)

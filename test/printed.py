@@ -40,16 +40,16 @@ class Cabbage(NamedTuple):
         return [sprig for leaf in self.leaves for sprig in leaf.sprigs]
 
 
-def svg(seed, rules=()):
-    """The print's bytes. `rules` is empty, or has a rule for each microbe."""
+def svg(seed, rules=(), more=()):
+    """The print's bytes. `rules` is empty, or has a rule for each microbe. `more` has other options."""
     options = [f"--{microbe}={rule}" for microbe, rule in zip(MICROBES, rules)]
-    command = [os.environ["PROGRAM"], f"--seed={seed}", *options]
+    command = [os.environ["PROGRAM"], f"--seed={seed}", *options, *more]
     return subprocess.run(command, check=True, capture_output=True).stdout
 
 
-def run(seed, rules=()):
+def run(seed, rules=(), more=()):
     """The print's root element."""
-    return xml.fromstring(svg(seed, rules))
+    return xml.fromstring(svg(seed, rules, more))
 
 
 def points(text, number=int):
