@@ -36,6 +36,53 @@ is refused at once, with exit code 2. The usual print takes well under a second,
 about 5 minutes: a fork and a curl of 200 buds each, and a long feather that seldom has room at any
 of them (slow/slowest.py).
 
+## A close-up
+`--crock C` carves a plate of one crock's cabbage in place of the yard, over three times as wide and
+with no ice. Its tag gives the winter, the crock's number, its warmth and its tally. C is 1 to 5 from
+the left, or `drift` or `frozen` for the shallow crock that's beneath that winter's drift or isn't.
+
+    tmp/main --crock drift --out lace.svg
+
+## A comparison
+With `--crock`, any of `--against-crock`, `--against-seed`, `--against-fork`, `--against-curl` and
+`--against-feather` puts a second cabbage to the right. Whatever they don't give is as on the left.
+
+    tmp/main --crock 1 --against-crock 5 --out two-crocks.svg
+    tmp/main --crock drift --against-seed 2 --out each-winters-drift.svg
+    tmp/main --crock 3 --against-curl 'F[--X]F+++F+++F+++<F' --out two-curls.svg
+
+A sprig is *shared* if the other cabbage has one of the same microbe with exactly the same twigs in
+the same places. The twigs' order, the ink's width and the degree-day don't matter. Shared sprigs are
+printed in a pale tint of their ink, the rest in full ink, and ribs in black. A key beneath the
+picture explains this, and says where the two part. Where the sides' rules differ, the margin shows
+both pictures, marked left and right. A comparison takes about twice as long as a print.
+
+## A report
+`--report` gives text in place of any picture, and `--out` saves it. Alone, it has a line for each
+crock, and with `--crock`, just that one. Unspent degree-days are those that bought nothing.
+
+    $ tmp/main --seed 5 --crock 5 --report
+    winter 5, crock 5: 126 degree-days, 50 forks, 75 curls, 1 feather, 0 unspent
+
+    $ tmp/main --crock drift --against-seed 2 --report
+    left: winter 1, crock 2: 380 degree-days, 50 forks, 75 curls, 255 feathers, 0 unspent
+    right: winter 2, crock 4: 365 degree-days, 50 forks, 75 curls, 240 feathers, 0 unspent
+    shared: 50 forks, 75 curls, 240 feathers
+    only left: 0 forks, 0 curls, 15 feathers
+    only right: 0 forks, 0 curls, 0 feathers
+    they part at degree-day 366
+
+That's the earliest degree-day that bought an unshared sprig on either side. If there's none, the
+last line is `the same veins`.
+
+## Errors and warnings
+Any other C, or an `--against-` option without `--crock`, exits with 2, makes nothing, and names the
+option. The right's rules are judged like the left's, after them, and named as in `--against-fork`.
+
+Plates and reports get the warning that a rule found no room too. It judges all five crocks of a
+side's winter, shown or not. The right's warnings follow the left's, and name `--against-fork` and so
+on, even for a rule that's taken from the left.
+
 ## What's proved, and what's tested
 Proved of the veins that are grown, for any rules and any warmth:
 - Crocks of equal warmth have the same veins, and a riper cabbage has every branch of a less ripe
@@ -54,8 +101,21 @@ each X counts, even one that repeats a bud, and that no shorter rule is called t
 tested. The shortcut that refuses a long sprig quickly is proved to refuse none that its leaf would
 accept (src/snags.stet). Nothing is proved about time.
 
-The compiler also checks that making a print uses no clock, file or fresh randomness, so the same
-seed and rules give the same print.
+Proved of plates and comparisons:
+- A lifted cabbage has its yard's growth and its crock's warmth, and those are what's handed to the
+  carver, whatever it's set against.
+- Given two lists of sprigs, a sprig gets a pale ink exactly when the other list has one of the same
+  microbe with the same twigs, and only ribs are black. A comparison sorts sprigs into shared, only
+  left and only right by the same rule, and parts at the earliest unshared one (src/comparison.stet).
+- Swapping the lists swaps the unshared sprigs and keeps the day on which they part, and a list never
+  parts from itself.
+
+Finding the crock that C names, gathering a cabbage's twigs into those lists, giving each side the
+other's list, and writing the SVG and the report are only tested. So is that both sides have equally
+many shared sprigs.
+
+The compiler also checks that making a print, a plate or a report uses no clock, file or fresh
+randomness, so the same options give the same one.
 
 Checked on every run, with a proof that the check is never skipped:
 - A leaf's outline is closed, and its base is strictly inside it.
@@ -75,11 +135,15 @@ Only tested:
 - The ice shows over the veins, and at least a third of each shows through it, but for beneath its
   fine rim (test/ice.py, which needs no browser).
 - A rule whose twigs cross or overlap is refused, whichever way it faces.
-- A microbe gets its warning exactly when the print has none of its sprigs.
+- A microbe gets its warning exactly when the print has none of its sprigs. Only the search of the
+  five crocks for one is proved (src/yard.stet).
+- A plate shows just the veins of its yard's print, large, whole and with no ice, and pale where
+  they're shared. The report counts just what the plate shows, and swapping the sides only swaps
+  them (test/plates.py, which finds the shared sprigs by itself).
 - Each picture in the margin is its rule. Every sprig is a whole copy of one, in its ink, grows from
   an unused bud, sets out within 30 degrees of the way that a bud there faces in the margin, and has
   the right degree-day in its title (test/causes.py).
-- The crocks' tags and the margin's labels spell the right words and numbers. The shapes of the
+- The tags, the key and the margin's labels spell the right words and numbers. The shapes of the
   letters themselves were checked only by eye.
 - Every winter has a half-frozen, nearly bare crock, and more cover never makes a crock colder. The
   ice, the frost line and the drift are printed where they belong (test/yard.py).

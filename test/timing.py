@@ -4,10 +4,10 @@ import resource
 import printed
 
 
-def cost(seed, rules=()):
+def cost(seed, rules=(), more=()):
     """The processor time that a print takes, which other work on the machine hardly changes."""
     before = resource.getrusage(resource.RUSAGE_CHILDREN)
-    printed.svg(seed, rules)
+    printed.svg(seed, rules, more)
     after = resource.getrusage(resource.RUSAGE_CHILDREN)
     return after.ru_utime + after.ru_stime - before.ru_utime - before.ru_stime
 
