@@ -1,7 +1,10 @@
 # Notes
 
 ## Open questions
-None.
+- May I bury every crock out of the frost? `--depths 66,66,66,66,66` is of the right form, but it
+  leaves no crock half frozen, which rule 6 asks of every winter. The ticket for `--depths` doesn't
+  lift that rule, so such depths are refused for now. If rule 6 is only meant for the usual depths,
+  the refusal (`check_frost` in src/main.stet) can go, and nothing else depends on it.
 
 ## Rules that must always hold
 1. Crocks that get the same warmth grow exactly the same veins, in any winter.
@@ -13,17 +16,27 @@ None.
    turn: fork, curl, feather.
 6. In every winter, one crock is half frozen and nearly bare, one is beneath a drift, and a snug one
    fills with lace. More earth or snow over a crock never makes it colder.
-7. The same seed and rules always give the same print.
+7. The same seed, depths and rules always give the same print.
 8. I'm warned about a microbe exactly when no crock has any of its sprigs. That goes for each side
    of a comparison, and for all five crocks of its winter, shown or not.
 9. A cabbage on a plate has exactly the veins that it has in its own yard, whatever it's set against.
 10. A sprig is pale exactly when it's shared, and the report counts just what the plate shows.
 11. Swapping the sides only swaps left and right.
+12. Moving one lid changes no other crock's warmth or veins.
+13. A crock that's buried deeper keeps every sprig that it had.
 
 ## Other rules
 - A seed changes only the weather. The cabbage and the crocks' depths stay.
-- The lids are 32, 4, 66, 4 and 49 cm down. The wind drifts snow over one of the two shallowest.
-- The drift is always deep enough for its crock to get at least 200 degree-days.
+- The wind drifts snow over crock 2 or crock 4, however deep they are. `drift` names that one and
+  `frozen` the other, even if it's buried below the frost.
+- The drift is always deep enough for its crock to get at least 200 degree-days at 4 cm, and it's no
+  lower if that crock is buried deeper.
+- Depths are refused, with exit code 2, if they leave no crock of that winter half frozen and nearly
+  bare. Any of the five will do, if it gets 25 degree-days at most and the frost reaches over 20 cm
+  below its lid. The `frozen` crock at 4 cm always counts. That goes for plates and reports too, and
+  for each side of a comparison, where the right's are named `--against-depths` even if they're
+  taken from the left.
+- `--against-depths` asks for a comparison even if it gives the usual depths, or the left's.
 - A crock's warmth is measured at its lid over 120 days, and rounded to whole degree-days.
 - Degree-days 1 to 50 buy forks, 51 to 125 buy curls, and the rest buy feathers.
 - A microbe offers its largest sprig to every bud, oldest first, and then smaller ones. If even its
@@ -44,7 +57,8 @@ None.
   bud, and a character is a Unicode code point. Only the first bad rule is named, in the order fork,
   curl, feather, and the left's before the right's.
 - A crock is named by just `1` to `5`, `drift` or `frozen`, so `01` and `Drift` are refused. A
-  missing `--crock` is reported first, then a bad crock, and then a bad rule.
+  missing `--crock` is reported first, then a bad crock, a bad list of depths, a bad rule, and last
+  depths that leave no crock half frozen. Of each kind, the left's comes before the right's.
 - The warnings come after the print, plate or report, in the order fork, curl, feather. A microbe
   gets one even if it's the earlier microbes that left it no room.
 - A print, plate or report that can't be saved exits with 1, and gives only that error.
