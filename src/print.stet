@@ -26,7 +26,7 @@ pub fn make(yard: Yard) -> Text uses nothing {
 }
 
 fn carve_yard(yard: Yard) -> Block {
-  Yard { seed, winter, leaves, warmths, .. } = yard
+  Yard { seed, winter, depths, leaves, warmths, .. } = yard
 
   // The carver's hand has its own stream, so that a new gouge mark can't change the weather.
   var hand = random.stream(seed, 1)
@@ -35,9 +35,9 @@ fn carve_yard(yard: Yard) -> Block {
   carve_earth(edit block, winter, edit hand)
   carve_snow(edit block, winter, edit hand)
   carve_snowfall(edit block, winter, edit hand)
-  for index, site in sites {
-    lid = xy(sheet.x_of(site.x), sheet.y_of(F64(site.depth)))
-    crock = Crock { lid, warmth: warmths[index], frost_y: frost_y(winter, lid.x) }
+  for site, x in sites {
+    lid = xy(sheet.x_of(x), sheet.y_of(F64(depths[site])))
+    crock = Crock { lid, warmth: warmths[site], frost_y: frost_y(winter, lid.x) }
     carve_crock(edit block, crock, leaves, edit hand)
     carve_tally(edit block, lid + xy(0.0, crock_height + 16.0), leaves, crock.warmth)
   }

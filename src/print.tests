@@ -16,7 +16,7 @@ fn cabbages(svg: Str) -> List<(Int, Text)> {
 test "each crock shows the cabbage for the warmth at its own site" {
   winter = Winter.new(1)
   expect cabbages(make(Yard(1, Rules.usual()))).map(cabbage => cabbage.0)
-    == sites.map(site => Int(winter.warmth_at(site)))
+    == List.filled_by(5, site => Int(winter.usual_warmth_at(site)))
 }
 
 // Each twig in a cabbage's markup, as its width and its ends.
@@ -40,9 +40,9 @@ test "each crock shows just the twigs that its own warmth grows, at the width th
 
 // A later winter in which some crock gets just the warmth that the first crock got in winter 1.
 fn seed_with_a_tie() -> Int {
-  wanted = Winter.new(1).warmth_at(sites[0])
+  wanted = Winter.new(1).usual_warmth_at(0)
   for seed in 5..1000 {
-    if Winter.new(seed).warmth_at(sites[0]) == wanted { return seed }
+    if Winter.new(seed).usual_warmth_at(0) == wanted { return seed }
   }
 
   panic("some winter ties")

@@ -177,7 +177,7 @@ pub fn carve_snowfall(edit block: Block, winter: Winter, edit rng: random.Rng) {
     }
   }
 
-  crest_x = sheet.x_of(sites[winter.wind.drift_site].x)
+  crest_x = sheet.x_of(sites[winter.wind.drift_site])
   for wisp in 0..5 {
     start_x = crest_x + toward * (16.0 * F64(wisp) - 20.0)
     start = xy(start_x, snow_y(winter, start_x) - 5.0)

@@ -2,6 +2,7 @@
 // Lengths are in centimeters, with x from the yard's west edge, and temperatures are in Celsius.
 import math { pi, tau }
 import random
+import ./depths { Depth, usual_depths }
 import ./leaves { Warmth }
 import ./plane { between }
 
@@ -14,17 +15,8 @@ const damping_depth = 84.0
 const snow_insulation = 1.8  // How much earth a centimeter of snow is worth.
 const lace_warmth = 200      // Enough to fill a cabbage with the usual rules' lace.
 
-// `depth` is that of the lid, where the cold gets in.
-pub data Site { x: F64, depth: Int }
-
-// The second and the fourth are equally shallow, and the wind buries one of them.
-pub const sites = [
-  Site { x: 46.0, depth: 32 },
-  Site { x: 128.0, depth: 4 },
-  Site { x: 210.0, depth: 66 },
-  Site { x: 292.0, depth: 4 },
-  Site { x: 374.0, depth: 49 },
-]
+// The x of each crock's site, from the left.
+pub const sites = [46.0, 128.0, 210.0, 292.0, 374.0]
 
 // The wind blows from this side. `toward` is its direction along x.
 pub table Wind | toward: F64 | drift_site: Size | frozen_site: Size {
@@ -45,7 +37,7 @@ pub type Winter {
 
 pub fn Winter.new(seed: Int) -> Winter {
   // Every winter has a snug crock beneath its drift.
-  claim result.warmth_at(sites[result.wind.drift_site]) >= 200
+  claim result.usual_warmth_at(result.wind.drift_site) >= 200
 
   var rng = random.new(seed)
   wind = if rng.chance(0.5) { Wind.west } else { Wind.east }
@@ -75,14 +67,15 @@ pub fn Winter.new(seed: Int) -> Winter {
     ripple_phase: tau * rng.float(),
   }
 
-  // A few winters in a million are so hard that the drift has to be deeper.
-  while winter.warmth_at(sites[wind.drift_site]) < lace_warmth { winter.drift_height += 1.0 }
+  // A few winters in a million are so hard that the drift has to be deeper. That goes by the
+  // usual depth, so that moving a lid can't change the snow.
+  while winter.usual_warmth_at(wind.drift_site) < lace_warmth { winter.drift_height += 1.0 }
   winter
 }
 
 // How deep the snow lies at the winter's end. The drift is steeper on its sheltered side.
 pub fn Winter.snow_depth(self, x: F64) -> F64 {
-  downwind = (x - sites[@wind.drift_site].x) * @wind.toward - 8.0
+  downwind = (x - sites[@wind.drift_site]) * @wind.toward - 8.0
   spread = if downwind > 0.0 { 34.0 } else { 54.0 }
   ripple = (x / 17.0 + @ripple_phase).sin() + 0.5 * (x / 7.3 - @ripple_phase).sin()
   @level_snow + 0.8 * ripple + @drift_height * (-(downwind / spread).powi(2)).exp()
@@ -99,9 +92,12 @@ pub fn Winter.warmth_under(self, earth: F64, snow: F64) -> Warmth {
   total.round().to_int(0, Int.max_value()) else panic("warmth is finite, and never negative")
 }
 
-pub fn Winter.warmth_at(self, site: Site) -> Warmth {
-  @warmth_under(F64(site.depth), @snow_depth(site.x))
+// `depth` is that of the lid, where the cold gets in.
+pub fn Winter.warmth_at(self, site: Size, depth: Depth) -> Warmth {
+  @warmth_under(F64(depth), @snow_depth(sites[site]))
 }
+
+pub fn Winter.usual_warmth_at(self, site: Size) -> Warmth { @warmth_at(site, usual_depths[site]) }
 
 // How far down the ground is frozen on a day of average cold. It's negative where the frost stops
 // inside the snow.

@@ -2,15 +2,15 @@ type Centimeters = Int where 0 <= it <= 150
 
 fn expect_the_story(seed: Int) {
   winter = Winter.new(seed)
-  buried = sites[winter.wind.drift_site]
-  bare = sites[4 - winter.wind.drift_site]
-  expect buried.depth == bare.depth
-  expect winter.snow_depth(buried.x) > 3.0 * winter.snow_depth(bare.x)
-  expect winter.warmth_at(bare) <= 25
-  expect winter.warmth_at(buried) >= 200
+  buried = winter.wind.drift_site
+  bare = 4 - winter.wind.drift_site
+  expect usual_depths[buried] == usual_depths[bare]
+  expect winter.snow_depth(sites[buried]) > 3.0 * winter.snow_depth(sites[bare])
+  expect winter.usual_warmth_at(bare) <= 25
+  expect winter.usual_warmth_at(buried) >= 200
 
   // A crock is about 90 cm tall.
-  expect 20.0 < winter.frost_depth(bare.x) - F64(bare.depth) < 60.0
+  expect 20.0 < winter.frost_depth(sites[bare]) - F64(usual_depths[bare]) < 60.0
 }
 
 test "every winter has a half-frozen crock, and a snug twin beneath the drift" (seed: Int) {
@@ -33,6 +33,13 @@ test "more earth or snow never makes a crock colder" (
   warmth = winter.warmth_under(F64(earth), F64(snow))
   expect winter.warmth_under(F64(earth + more), F64(snow)) >= warmth
   expect winter.warmth_under(F64(earth), F64(snow + more)) >= warmth
+}
+
+test "each centimeter deeper leaves a crock at least as warm, at every site" (seed: Int) {
+  winter = Winter.new(seed)
+  for site in 0..sites.size {
+    expect List.filled_by(63, deeper => winter.warmth_at(site, 4 + deeper)).is_sorted()
+  }
 }
 
 test "a seed repeats its winter, and another brings another" {

@@ -1,4 +1,5 @@
 // The five crocks at the end of one winter, with all that has grown in them.
+import ./depths { Depths, usual_depths }
 import ./grammar { Microbe, Rules }
 import ./growth
 import ./leaves { Leaf, Warmth }
@@ -9,6 +10,7 @@ import ./winter { Wind, Winter, sites }
 pub type Yard {
   pub readonly seed: Int,
   pub readonly rules: Rules,
+  pub readonly depths: Depths,
   pub readonly winter: Winter,
   pub readonly warmths: List<Warmth>,  // One for each site.
   pub readonly warmest: Warmth,
@@ -18,15 +20,15 @@ pub type Yard {
   claim @warmths.has(@warmest) and every warmth in @warmths { warmth <= @warmest }
 
 // It can't read the clock or anything else outside, so the same arguments give the same yard.
-pub fn Yard.new(seed: Int, take rules: Rules) -> Yard uses nothing {
+pub fn Yard.new(seed: Int, take rules: Rules, depths: Depths = usual_depths) -> Yard uses nothing {
   // The cabbages are cut from a growth that got as far as the warmest crock.
   claim result.leaves == growth.ripen(rules, result.warmest)
 
   winter = Winter.new(seed)
-  warmths = sites.map(site => winter.warmth_at(site))
+  warmths = List.filled_by(sites.size, site => winter.warmth_at(site, depths[site]))
   warmest = warmths.max() else panic("the yard has crocks")
   leaves = growth.ripen(rules, warmest)
-  Yard { seed, rules, winter, warmths, warmest, leaves }
+  Yard { seed, rules, depths, winter, warmths, warmest, leaves }
 }
 
 // Whether any of the five crocks has a sprig of this microbe's.
@@ -41,7 +43,7 @@ pub fn Yard.has_grown(self, microbe: Microbe) -> Bool {
   @leaves.any(leaf => leaf.veins(@warmest).any(twig => twig.cause == microbe))
 }
 
-// Which crock to lift. The last two are the shallow ones, and change places with the wind.
+// Which crock to lift. The last two change places with the wind, whatever their depths.
 pub type Pick = site(Size) | drift | frozen
 
 pub table Pick.parse(word: Str) -> Pick? {
