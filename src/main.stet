@@ -1,6 +1,7 @@
 import cli
 import io
 import system
+import ./depths { Depths, parse_depths, usual_depths }
 import ./grammar { Microbe, Rule, Rules }
 import ./plate
 import ./print
@@ -12,7 +13,10 @@ import ./yard { Cabbage, Pick, Yard }
 // A rule says what a bud turns into: F grows a twig, X leaves a new bud, + and - turn by 20
 // degrees, < makes later twigs a fifth shorter, and [ ] enclose a side branch.
 //
-// C is a crock: 1 to 5 from the left, or drift or frozen for the shallow one that's beneath the
+// DEPTHS are the five lids' depths in centimeters, from the left: whole numbers from 4 to 66, with
+// only commas between them. The usual ones are 32,4,66,4,49.
+//
+// C is a crock: 1 to 5 from the left, or drift or frozen for the one of 2 and 4 that's beneath the
 // drift or isn't. With --crock, any --against- option puts a second cabbage to the right. Whatever
 // those options don't give is as on the left. A sprig is shared, and printed pale, if the other
 // cabbage has one of the same microbe with the same twigs in the same places.
@@ -21,6 +25,7 @@ import ./yard { Cabbage, Pick, Yard }
 // and unshared sprigs, and gives the degree-day at which the two cabbages part.
 data Options {
   seed: Int = 1,           // which winter
+  depths: Text?,           // how deep the crocks are buried, such as 60,4,20,4,66
   fork: Text?,             // the first microbe's rule, such as "F[+FX][-FX]"
   curl: Text?,             // the second microbe's rule
   feather: Text?,          // the third microbe's rule
@@ -36,6 +41,7 @@ data Options {
 
 Options is cli.Cli {
   seed as "-s --seed",
+  depths as "--depths DEPTHS",
   fork as "--fork RULE",
   curl as "--curl RULE",
   feather as "--feather RULE",
@@ -54,10 +60,10 @@ table Side | prefix: Str {
 }
 
 // Where a cabbage comes from.
-data Source { seed: Int, rules: Rules, pick: Pick }
+data Source { seed: Int, depths: Depths, rules: Rules, pick: Pick }
 
 type Request =
-  | whole_yard(seed: Int, rules: Rules)
+  | whole_yard(seed: Int, depths: Depths, rules: Rules)
   | close_up(Source)
   | pair(left: Source, right: Source)
 
@@ -72,6 +78,13 @@ fn read_rule(side: Side, microbe: Microbe, given: Text?) -> Rule {
 fn read_pick(side: Side, given: Text?) -> Pick? {
   Pick.parse(try given)
     else fail Refused { message: "{side.prefix}crock has to be 1 to 5, drift or frozen" }
+}
+
+fn read_depths(side: Side, given: Text?) -> Depths {
+  text = given else return usual_depths
+  parse_depths(text) else fail Refused {
+    message: "{side.prefix}depths has to be five whole numbers from 4 to 66, written like 32,4,66,4,49",
+  }
 }
 
 // The name of the first option that asks for a comparison.
@@ -92,18 +105,20 @@ fn read_request(options: Options) -> Request {
 
   left_pick = read_pick(:left, options.crock)
   right_pick = read_pick(:right, options.against_crock)
+  depths = read_depths(:left, options.depths)
   rules = Rules {
     fork: read_rule(:left, :fork, options.fork),
     curl: read_rule(:left, :curl, options.curl),
     feather: read_rule(:left, :feather, options.feather),
   }
 
-  pick = left_pick else return :whole_yard(options.seed, rules)
-  left = Source { seed: options.seed, rules, pick }
+  pick = left_pick else return :whole_yard(options.seed, depths, rules)
+  left = Source { seed: options.seed, depths, rules, pick }
   if against is none { return :close_up(left) }
 
   right = Source {
     seed: options.against_seed else options.seed,
+    depths,
     rules: Rules {
       fork: read_rule(:right, :fork, options.against_fork else options.fork),
       curl: read_rule(:right, :curl, options.against_curl else options.curl),
@@ -119,8 +134,8 @@ data Answer { output: Text, warnings: List<Text> }
 
 fn answer(request: Request, is_report: Bool) -> Answer uses nothing {
   match request {
-    :whole_yard(seed, rules) => {
-      yard = Yard(seed, rules)
+    :whole_yard(seed, depths, rules) => {
+      yard = Yard(seed, rules, depths)
       output = if is_report { report.of_yard(yard) } else { print.make(yard) }
       Answer { output, warnings: warnings_of(yard, :left) }
     }
@@ -140,7 +155,7 @@ fn answer(request: Request, is_report: Bool) -> Answer uses nothing {
 
 // The whole yard is grown, since the warnings judge all five crocks.
 fn grow(source: Source, side: Side) -> (Cabbage, List<Text>) {
-  yard = Yard(source.seed, source.rules)
+  yard = Yard(source.seed, source.rules, source.depths)
   (yard.lift(source.pick), warnings_of(yard, side))
 }
 

@@ -330,3 +330,93 @@ test "the right's warnings follow the left's, even for a rule taken from the lef
       }
   })
 }
+
+test "--depths buries each crock, from the left" with scenarios {
+  with_tool(() => {
+    expect run_command("--depths 60,4,20,4,66 --report") == CommandResult {
+      stdout: """
+        winter 1, crock 1: 196 degree-days, 50 forks, 75 curls, 71 feathers, 0 unspent
+        winter 1, crock 2: 380 degree-days, 50 forks, 75 curls, 255 feathers, 0 unspent
+        winter 1, crock 3: 18 degree-days, 18 forks, 0 curls, 0 feathers, 0 unspent
+        winter 1, crock 4: 5 degree-days, 5 forks, 0 curls, 0 feathers, 0 unspent
+        winter 1, crock 5: 233 degree-days, 50 forks, 75 curls, 108 feathers, 0 unspent
+
+        """,
+    }
+  })
+}
+
+test "the drift's crock can be buried too" with scenarios {
+  with_tool(() => {
+    expect run_command("--depths 32,66,66,4,49 --crock drift --report") == CommandResult {
+      stdout: """
+        winter 1, crock 2: 620 degree-days, 50 forks, 75 curls, 278 feathers, 217 unspent
+
+        """,
+    }
+  })
+}
+
+test "both sides of a comparison are buried at --depths" with scenarios {
+  with_tool(() => {
+    expect run_command("--seed 2 --depths 4,4,40,30,55 --crock 5 --against-crock 3 --report")
+      == CommandResult {
+        stdout: """
+          left: winter 2, crock 5: 146 degree-days, 50 forks, 75 curls, 21 feathers, 0 unspent
+          right: winter 2, crock 3: 94 degree-days, 50 forks, 44 curls, 0 feathers, 0 unspent
+          shared: 50 forks, 44 curls, 0 feathers
+          only left: 0 forks, 31 curls, 21 feathers
+          only right: 0 forks, 0 curls, 0 feathers
+          they part at degree-day 95
+
+          """,
+      }
+  })
+}
+
+test "in the hardest winter, lowering the drift's crock leaves the others' warmth" with scenarios {
+  with_tool(() => {
+    expect run_command("--seed 210679 --depths 32,4,66,30,49 --report") == CommandResult {
+      stdout: """
+        winter 210679, crock 1: 14 degree-days, 14 forks, 0 curls, 0 feathers, 0 unspent
+        winter 210679, crock 2: 3 degree-days, 3 forks, 0 curls, 0 feathers, 0 unspent
+        winter 210679, crock 3: 144 degree-days, 50 forks, 75 curls, 19 feathers, 0 unspent
+        winter 210679, crock 4: 376 degree-days, 50 forks, 75 curls, 251 feathers, 0 unspent
+        winter 210679, crock 5: 46 degree-days, 46 forks, 0 curls, 0 feathers, 0 unspent
+
+        """,
+    }
+  })
+}
+
+test "the depths reach the print and the plate" with scenarios {
+  yard = Yard(1, Rules.usual(), [4, 30, 66, 4, 66])
+  with_tool(() => {
+    expect run_command("--depths 4,30,66,4,66 --out yard.svg") == CommandResult {}
+    expect read_file("yard.svg") == print.make(yard)
+    expect run_command("--depths 4,30,66,4,66 --crock 2")
+      == CommandResult { stdout: plate.close_up(yard.lift(:site(1))) }
+  })
+}
+
+test "giving the usual depths is the same as giving none" with scenarios {
+  options = each("", "--report", "--crock 3", "--crock drift --against-seed 2")
+  with_tool(() => {
+    expect run_command("{options} --depths 32,4,66,4,49") == run_command(options)
+  })
+}
+
+fn bad_list(option: Str) -> CommandResult {
+  CommandResult {
+    exit_code: 2,
+    stderr: "crocks: {option} has to be five whole numbers from 4 to 66, written like 32,4,66,4,49\n",
+  }
+}
+
+test "a bad list of depths is named, and nothing is saved" with scenarios {
+  list = each("32,4,67,4,49", "32,04,66,4,49", "32,4,66,4", "")
+  with_tool(() => {
+    expect run_command("--depths '{list}' {each("", "--report")} --out a") == bad_list("--depths")
+    expect read_file("a") is none
+  })
+}
