@@ -32,6 +32,7 @@ data Options {
   crock: Text?,            // show a close-up of this crock's cabbage, in place of the yard
   against_crock: Text?,    // the right cabbage's crock
   against_seed: Int?,      // its winter
+  against_depths: Text?,   // how deep its yard's crocks are buried
   against_fork: Text?,     // its first microbe's rule
   against_curl: Text?,     // its second microbe's rule
   against_feather: Text?,  // its third microbe's rule
@@ -47,6 +48,7 @@ Options is cli.Cli {
   feather as "--feather RULE",
   crock as "--crock C",
   against_crock as "--against-crock C",
+  against_depths as "--against-depths DEPTHS",
   against_fork as "--against-fork RULE",
   against_curl as "--against-curl RULE",
   against_feather as "--against-feather RULE",
@@ -91,6 +93,7 @@ fn read_depths(side: Side, given: Text?) -> Depths {
 fn Options.first_against(self) -> Text? {
   if @against_crock is not none { return "--against-crock" }
   if @against_seed is not none { return "--against-seed" }
+  if @against_depths is not none { return "--against-depths" }
   if @against_fork is not none { return "--against-fork" }
   if @against_curl is not none { return "--against-curl" }
   if @against_feather is not none { return "--against-feather" }
@@ -106,6 +109,7 @@ fn read_request(options: Options) -> Request {
   left_pick = read_pick(:left, options.crock)
   right_pick = read_pick(:right, options.against_crock)
   depths = read_depths(:left, options.depths)
+  right_depths = read_depths(:right, options.against_depths else options.depths)
   rules = Rules {
     fork: read_rule(:left, :fork, options.fork),
     curl: read_rule(:left, :curl, options.curl),
@@ -118,7 +122,7 @@ fn read_request(options: Options) -> Request {
 
   right = Source {
     seed: options.against_seed else options.seed,
-    depths,
+    depths: right_depths,
     rules: Rules {
       fork: read_rule(:right, :fork, options.against_fork else options.fork),
       curl: read_rule(:right, :curl, options.against_curl else options.curl),

@@ -276,9 +276,15 @@ test "a comparison's plate can be saved" with scenarios {
 }
 
 test "each --against- option changes one thing, and the rest is as on the left" with scenarios {
-  left = "--seed 3 --crock 3 --fork F[+FX][-FX] --curl FX+F --feather F[++F]FX"
-  (option, value) =
-    each(("crock", "2"), ("seed", "-4"), ("fork", "FX"), ("curl", "FX"), ("feather", "FX"))
+  left = "--seed 3 --depths 9,4,60,4,20 --crock 3 --fork F[+FX][-FX] --curl FX+F --feather F[++F]FX"
+  (option, value) = each(
+    ("crock", "2"),
+    ("seed", "-4"),
+    ("depths", "32,4,66,4,49"),
+    ("fork", "FX"),
+    ("curl", "FX"),
+    ("feather", "FX"),
+  )
   with_tool(() => {
     spelled_out = "{left.replace("--", "--against-")} --against-{option} {value}"
     run = run_command("{left} --against-{option} {value}")
@@ -288,7 +294,16 @@ test "each --against- option changes one thing, and the rest is as on the left" 
 }
 
 test "an --against- option needs --crock" with scenarios {
-  option = each("crock 2", "crock 9", "seed 2", "fork FX", "curl FX", "feather FY")
+  option = each(
+    "crock 2",
+    "crock 9",
+    "seed 2",
+    "depths 32,4,66,4,49",
+    "depths 1",
+    "fork FX",
+    "curl FX",
+    "feather FY",
+  )
   with_tool(() => {
     expect run_command("--against-{option} {each("", "--report")} --out a") == CommandResult {
       exit_code: 2,
@@ -418,5 +433,56 @@ test "a bad list of depths is named, and nothing is saved" with scenarios {
   with_tool(() => {
     expect run_command("--depths '{list}' {each("", "--report")} --out a") == bad_list("--depths")
     expect read_file("a") is none
+  })
+}
+
+test "--against-depths sets a crock beside itself at another depth" with scenarios {
+  with_tool(() => {
+    expect run_command("--crock 1 --against-depths 50,4,66,4,49 --report") == CommandResult {
+      stdout: """
+        left: winter 1, crock 1: 36 degree-days, 36 forks, 0 curls, 0 feathers, 0 unspent
+        right: winter 1, crock 1: 126 degree-days, 50 forks, 75 curls, 1 feather, 0 unspent
+        shared: 36 forks, 0 curls, 0 feathers
+        only left: 0 forks, 0 curls, 0 feathers
+        only right: 14 forks, 75 curls, 1 feather
+        they part at degree-day 37
+
+        """,
+    }
+  })
+}
+
+test "--against-depths asks for a comparison even if it changes nothing" with scenarios {
+  with_tool(() => {
+    expect run_command("--crock 1 --against-depths 32,4,66,4,49")
+      == run_command("--crock 1 --against-crock 1")
+  })
+}
+
+test "the right's bad list is named by its own option" with scenarios {
+  with_tool(() => {
+    expect run_command("--crock 1 --against-depths 32,4,66,4 {each("", "--out a")}")
+      == bad_list("--against-depths")
+    expect read_file("a") is none
+  })
+}
+
+test "a bad list comes after a bad crock and before a bad rule, the left's first" with scenarios {
+  mistakes = [
+    "--crock 6", "--against-crock 6", "--depths 4", "--against-depths 4", "--fork FY",
+    "--against-fork FY",
+  ]
+  first = each(0..mistakes.size)
+  with_tool(() => {
+    run = run_command("--crock 1 {mistakes[first..].reversed().join(" ")}")
+    expect run.exit_code == 2 and run.stdout == ""
+    expect run.stderr.starts_with("crocks: {mistakes[first].cut(' ').0}")
+  })
+}
+
+test "the help shows both options for depths" with scenarios {
+  with_tool(() => {
+    help = run_command("--help").stdout
+    expect help.contains(" --depths DEPTHS") and help.contains(" --against-depths DEPTHS")
   })
 }
