@@ -6,6 +6,7 @@ import ./grammar { Microbe, Rule, Rules }
 import ./plate
 import ./print
 import ./report
+import ./winter { Winter }
 import ./yard { Cabbage, Pick, Yard }
 
 // Carves an SVG print of five buried crocks after one winter, or a plate of one cabbage or two.
@@ -14,7 +15,8 @@ import ./yard { Cabbage, Pick, Yard }
 // degrees, < makes later twigs a fifth shorter, and [ ] enclose a side branch.
 //
 // DEPTHS are the five lids' depths in centimeters, from the left: whole numbers from 4 to 66, with
-// only commas between them. The usual ones are 32,4,66,4,49.
+// only commas between them. The usual ones are 32,4,66,4,49. They have to leave some crock shallow
+// enough to be half frozen.
 //
 // C is a crock: 1 to 5 from the left, or drift or frozen for the one of 2 and 4 that's beneath the
 // drift or isn't. With --crock, any --against- option puts a second cabbage to the right. Whatever
@@ -134,6 +136,27 @@ fn read_request(options: Options) -> Request {
   :pair(left, right)
 }
 
+// Every winter has a half-frozen crock (rule 6 in NOTES.md), so depths that leave none are refused.
+fn Request.check_frost(self) {
+  match self {
+    :whole_yard(seed, depths, _) => check_frost(:left, seed, depths)
+    :close_up(source) => check_frost(:left, source.seed, source.depths)
+    :pair(left, right) => {
+      check_frost(:left, left.seed, left.depths)
+      check_frost(:right, right.seed, right.depths)
+    }
+  }
+}
+
+fn check_frost(side: Side, seed: Int, depths: Depths) {
+  winter = Winter.new(seed)
+  if winter.half_freezes_one(depths) { return }
+  advice = "raise one, such as crock {winter.wind.frozen_site + 1}"
+  fail Refused {
+    message: "{side.prefix}depths has to leave a crock half frozen in winter {seed}, so {advice}",
+  }
+}
+
 data Answer { output: Text, warnings: List<Text> }
 
 fn answer(request: Request, is_report: Bool) -> Answer uses nothing {
@@ -169,11 +192,14 @@ fn warnings_of(yard: Yard, side: Side) -> List<Text> {
   })
 }
 
+fn refuse(refused: Refused) -> u8 {
+  io.report(2, "crocks: {system.unquoted_line(refused.message)}")
+}
+
 fn main() -> u8 {
   options = cli.read<Options>("crocks") catch e { return cli.report(e) }
-  request = read_request(options) catch e {
-    return io.report(2, "crocks: {system.unquoted_line(e.message)}")
-  }
+  request = read_request(options) catch e { return refuse(e) }
+  request.check_frost() catch e { return refuse(e) }
 
   Answer { output, warnings } = answer(request, options.report)
   io.save_or_print(options.out?.path(), add => add(output)) catch e {

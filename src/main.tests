@@ -486,3 +486,42 @@ test "the help shows both options for depths" with scenarios {
     expect help.contains(" --depths DEPTHS") and help.contains(" --against-depths DEPTHS")
   })
 }
+
+fn out_of_the_frost(option: Str, seed: Int, crock: Int) -> CommandResult {
+  CommandResult {
+    exit_code: 2,
+    stderr: "crocks: {option} has to leave a crock half frozen in winter {seed}, "
+      + "so raise one, such as crock {crock}\n",
+  }
+}
+
+test "depths that leave no crock half frozen are refused, and nothing is saved" with scenarios {
+  options = each("", "--report", "--crock 1", "--crock 1 --against-crock 2")
+  with_tool(() => {
+    expect run_command("--depths 66,66,66,66,66 {options} --out a")
+      == out_of_the_frost("--depths", 1, 4)
+    expect read_file("a") is none
+  })
+}
+
+test "the frozen crock may be buried below the frost, if another is raised into it" with scenarios {
+  with_tool(() => {
+    expect run_command("--crock frozen --against-depths 32,4,66,66,49")
+      == out_of_the_frost("--against-depths", 1, 4)
+    expect run_command("--crock frozen --against-depths 4,4,66,66,49 --out a") == CommandResult {}
+  })
+}
+
+test "the right's depths are judged in its own winter, even if they're the left's" with scenarios {
+  with_tool(() => {
+    expect run_command("--crock 1 --depths 32,66,66,4,49 --against-seed 2")
+      == out_of_the_frost("--against-depths", 2, 2)
+  })
+}
+
+test "the frost is judged after every rule" with scenarios {
+  with_tool(() => {
+    expect run_command("--depths 66,66,66,66,66 --crock 1 --against-feather {"F".repeat(301)}")
+      == too_long("--against-feather")
+  })
+}

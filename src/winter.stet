@@ -2,7 +2,7 @@
 // Lengths are in centimeters, with x from the yard's west edge, and temperatures are in Celsius.
 import math { pi, tau }
 import random
-import ./depths { Depth, usual_depths }
+import ./depths { Depth, Depths, usual_depths }
 import ./leaves { Warmth }
 import ./plane { between }
 
@@ -14,6 +14,8 @@ const deep_temperature = 7.0
 const damping_depth = 84.0
 const snow_insulation = 1.8  // How much earth a centimeter of snow is worth.
 const lace_warmth = 200      // Enough to fill a cabbage with the usual rules' lace.
+const bare_warmth = 25       // The most that leaves one nearly bare.
+const frozen_reach = 20.0    // The frost gets further than this below a half-frozen crock's lid.
 
 // The x of each crock's site, from the left.
 pub const sites = [46.0, 128.0, 210.0, 292.0, 374.0]
@@ -106,4 +108,15 @@ pub fn Winter.frost_depth(self, x: F64) -> F64 {
   for day in @days { total += day.air }
   air = total / F64(@days.size)
   damping_depth * (1.0 - air / deep_temperature).ln() - snow_insulation * @snow_depth(x)
+}
+
+// Whether these depths leave a crock half frozen and nearly bare.
+pub fn Winter.half_freezes_one(self, depths: Depths) -> Bool {
+  claim if depths == usual_depths { result }
+
+  // The frozen crock counts at its usual depth, however mild the winter.
+  if depths[@wind.frozen_site] == usual_depths[@wind.frozen_site] { return true }
+  any site, depth in depths {
+    @warmth_at(site, depth) <= bare_warmth and @frost_depth(sites[site]) - F64(depth) > frozen_reach
+  }
 }

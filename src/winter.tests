@@ -47,3 +47,14 @@ test "a seed repeats its winter, and another brings another" {
   expect Winter.new(1).days != Winter.new(2).days
   expect Winter.new(1).wind != Winter.new(2).wind
 }
+
+test "any crock but the drift's can be the half-frozen one, while it's well inside the frost" {
+  // Winter 1's frost reaches 37.4, 33.6, 39.5 and 38.2 cm at these sites.
+  (site, deepest) = each((0, 17), (2, 13), (3, 19), (4, 18))
+  winter = Winter.new(1)
+  var depths: Depths = [66, 4, 66, 66, 66]
+  for depth in 4..=66 {
+    depths[site] = depth
+    expect winter.half_freezes_one(depths) == (depth <= deepest)
+  }
+}
