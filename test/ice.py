@@ -71,9 +71,9 @@ def spots_on_sprigs(group):
     ]
 
 
-def check(seed, rules=()):
+def check(seed, rules=(), more=()):
     """Returns the least share that shows anywhere on any crock's sprigs."""
-    marks = list(printed.run(seed, rules).find("*[@clip-path]"))
+    marks = list(printed.run(seed, rules, more).find("*[@clip-path]"))
     faintest = 1
     for at, group in enumerate(marks):
         if group.get("class") != "cabbage":
@@ -95,3 +95,8 @@ assert check(1, ["F[+FX][-FX]"] * 3) <= MOST_SHOWN_IN_ICE
 
 for seed in [2, 3, 7, 210_679]:
     check(seed)
+
+# At other depths, the ice and its stars lie over riper cabbages.
+for seed in [1, 5, 210_679]:
+    for depths in ["4,4,4,4,4", "10,66,14,18,22"]:
+        check(seed, more=["--depths", depths])

@@ -18,19 +18,24 @@ class Side(NamedTuple):
     seed: int
     crock: int
     rules: list = USUAL
+    depths: str = "32,4,66,4,49"
 
     def in_yard(self):
-        return printed.cabbages(printed.run(self.seed, self.rules))[self.crock - 1]
+        yard = printed.run(self.seed, self.rules, [f"--depths={self.depths}"])
+        return printed.cabbages(yard)[self.crock - 1]
+
+    def place(self, prefix="--"):
+        return [f"{prefix}crock={self.crock}", f"{prefix}depths={self.depths}"]
 
     def against(self):
         rules = [f"--against-{microbe}={rule}" for microbe, rule in zip(MICROBES, self.rules)]
-        return [f"--against-seed={self.seed}", f"--against-crock={self.crock}", *rules]
+        return [f"--against-seed={self.seed}", *self.place("--against-"), *rules]
 
     def plate(self, *more):
-        return printed.run(self.seed, self.rules, [f"--crock={self.crock}", *more])
+        return printed.run(self.seed, self.rules, [*self.place(), *more])
 
     def report(self, *more):
-        return printed.svg(self.seed, self.rules, [f"--crock={self.crock}", "--report", *more]).decode()
+        return printed.svg(self.seed, self.rules, [*self.place(), "--report", *more]).decode()
 
 
 def cause(sprig):
@@ -182,6 +187,12 @@ check_both_ways(Side(1, 1, ["F[+FX][-FX]", CURL, FEATHER]), Side(1, 1, ["F[-FX][
 # After different curls, some feathers still grow in the same places, on other degree-days.
 ours, theirs = check_both_ways(Side(1, 3), Side(1, 3, [FORK, "F[--X]F+++F+++F+++<F", FEATHER]))
 assert {day(sprig) for sprig in pale(ours)} != {day(sprig) for sprig in pale(theirs)}
+
+# A crock shares all of its sprigs with itself, buried deeper.
+check_close_up(Side(1, 2, depths="32,66,66,4,49"))
+ours, theirs = check_both_ways(Side(1, 1), Side(1, 1, depths="50,4,66,4,49"))
+assert not full(ours) and full(theirs)
+check_both_ways(Side(2, 5, depths="4,4,40,30,55"), Side(1, 4, [FORK, "FX", FEATHER], "4,20,9,66,31"))
 
 rng = random.Random(1)
 SAMPLES = ["F[+FX][-FX]", "F[-FX][+FX]", "FX", "F----F", "F[++F][--F]FX", NO_ROOM]

@@ -40,8 +40,8 @@ def check_geometry(leaves):
             assert not cross(line, other), (line, other)
 
 
-def check(rules, seeds):
-    crocks = sorted(crock for seed in seeds for crock in printed.cabbages(printed.run(seed, rules)))
+def check(rules, seeds, more=()):
+    crocks = sorted(crock for seed in seeds for crock in printed.cabbages(printed.run(seed, rules, more)))
     assert len(crocks) == 5 * len(seeds)
     for (less, paler), (more, riper) in zip(crocks, crocks[1:]):
         assert less < more or paler == riper
@@ -57,6 +57,9 @@ assert cross(((0, 0), (2, 2)), ((0, 2), (2, 0))) and not cross(((0, 0), (1, 1)),
 usual = check([], [*range(12), -(2**63), 2**63 - 1])
 assert len({warmth for warmth, _ in usual}) < len(usual), "no two crocks tied"
 assert usual[0][1] < 150 and usual[-1][1] > 2500, "from bare ribs to lace"
+
+# The drift's crock, buried deepest, is riper than any at the usual depths.
+assert check([], [1, 2], ["--depths=4,66,30,66,50"])[-1][0] > usual[-1][0]
 
 for rule in ["FX", "F[+FX][-FX]", "F" + "+X" * 18, "F+++F+++F+++F+++FX", "F[++FX][--FX]" * 8]:
     odd = check([rule] * 3, [1, 2])

@@ -1,10 +1,14 @@
 #!/usr/bin/env python3
-"""Checks that each winter's print shows the half-frozen crock, the drift and the lace (rule 6)."""
+"""Checks that each winter's print shows the half-frozen crock, the drift and the lace (rule 6).
+
+With chosen depths, each crock is whole, at its depth, above its tag, and iced to the frost line.
+"""
+import random
 import re
 from typing import NamedTuple
 
 import printed
-from printed import INKS, STRAW
+from printed import INKS, STRAW, SVG
 
 PAPER, FROST, INDIGO = "#f4ead2", "#a9c4d0", INKS["feather"]
 UNITS_PER_CM = 5
@@ -52,16 +56,52 @@ def check_ice(crock, frost):
     assert abs(sum(x for x, _ in crock.ice) / len(crock.ice) - crock.x) < 1
 
 
-def check(seed):
-    marks = list(printed.run(seed).find("*[@clip-path]"))
-    *snow_line, (_, ground), _ = wide_shape(marks, PAPER)
+def box(corners):
+    xs, ys = zip(*corners)
+    return min(xs), min(ys), max(xs), max(ys)
+
+
+def check_whole(sheet, crocks):
+    """Each crock and the tag beneath it are inside the frame, and clear of their neighbors."""
+    edge, _, far_edge, floor = box(printed.shape(sheet.find(f"{SVG}clipPath/{SVG}path")))
+    papers = [m for m in sheet.find("*[@clip-path]") if m.get("fill") == PAPER and m.get("stroke")]
+    tags = [mark for mark in papers if len(printed.shape(mark)) == 4]
+
+    # A crock's body has a rim of bare paper, and then so does its lid.
+    rim = 5.5
+    bodies = [mark for mark in papers if float(mark.get("stroke-width")) == 2 * rim][::2]
+    for crock, body, tag in zip(crocks, bodies, tags, strict=True):
+        left, top, right, foot = box(printed.shape(body))
+        tag_left, tag_top, tag_right, tag_bottom = box(printed.shape(tag))
+        assert edge < left - rim < tag_left < crock.x < tag_right < right + rim < far_edge
+        assert top < crock.brine[0] < crock.brine[1] < foot
+        assert foot + rim < tag_top < foot + 20 and tag_bottom < floor - 10
+        edge = right + rim
+
+
+def check_burial(sheet, depths):
+    """Returns the crocks as they're printed."""
+    marks = list(sheet.find("*[@clip-path]"))
+    _, ground = wide_shape(marks, PAPER)[-1]
     *frost_line, _, _ = wide_shape(marks, INDIGO)
     crocks = list(read_crocks(marks))
 
     # The brine is 12 cm below the lid.
-    assert [(crock.brine[0] - ground) // UNITS_PER_CM - 12 for crock in crocks] == [32, 4, 66, 4, 49]
+    assert [(crock.brine[0] - ground) // UNITS_PER_CM - 12 for crock in crocks] == depths
     for crock in crocks:
         check_ice(crock, height_at(frost_line, crock.x))
+    check_whole(sheet, crocks)
+    return crocks
+
+
+def bury(seed, depths):
+    return check_burial(printed.run(seed, more=["--depths", ",".join(map(str, depths))]), depths)
+
+
+def check(seed):
+    sheet = printed.run(seed)
+    crocks = check_burial(sheet, [32, 4, 66, 4, 49])
+    *snow_line, (_, ground), _ = wide_shape(sheet.find("*[@clip-path]"), PAPER)
 
     def snow_over(crock):
         return ground - height_at(snow_line, crock.x)
@@ -81,3 +121,18 @@ def check(seed):
 
 HARDEST = 210_679  # Of the first million winters.
 assert {check(seed) for seed in [*range(30), HARDEST, -(2**63), 2**63 - 1]} == {1, 3}, "both winds"
+
+assert [bool(crock.ice) for crock in bury(1, [4, 30, 66, 4, 66])] == [True, False, False, True, False]
+
+# Each lid goes down in turn, while one of the end crocks stays up in the frost (rules 12 and 13).
+rng = random.Random(1)
+for moved, seed in enumerate([HARDEST, 1, 2, 1, 3]):
+    depths = [rng.randint(4, 66) for _ in range(5)]
+    depths[moved] = depths[4 if moved == 0 else 0] = 4
+    before = bury(seed, depths)
+    for depth in range(6, 67, 2):
+        depths[moved] = depth
+        after = bury(seed, depths)
+        assert all(after[at] == before[at] for at in range(5) if at != moved), (seed, depths)
+        assert set(before[moved].cabbage.sprigs) <= set(after[moved].cabbage.sprigs), (seed, depths)
+        before = after
