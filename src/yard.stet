@@ -31,6 +31,61 @@ pub fn Yard.new(seed: Int, take rules: Rules, depths: Depths = usual_depths) -> 
   Yard { seed, rules, depths, winter, warmths, warmest, leaves }
 }
 
+// Rule 12. A crock whose lid stays put keeps its warmth and its veins, wherever the others go.
+pub proof fn other_lids_change_nothing(
+  seed: Int,
+  rules: Rules,
+  one: Depths,
+  other: Depths,
+  site: Size,
+) {
+  require site < 5, one[site] == other[site]
+  claim if Yard.new(seed, rules, one) returns ours and Yard.new(seed, rules, other) returns theirs {
+    ours.warmths[site] == theirs.warmths[site]
+      and ours.leaves.size == theirs.leaves.size
+      and every i, leaf in ours.leaves {
+        leaf.veins(ours.warmths[site]) == theirs.leaves[i].veins(theirs.warmths[site])
+      }
+  }
+
+  if Yard.new(seed, rules, one) returns ours and Yard.new(seed, rules, other) returns theirs {
+    growth.equal_warmth_equal_veins(rules, ours.warmths[site], ours.warmest, theirs.warmest)
+  }
+}
+
+// Half of rule 13. A crock that's moved to where it's no colder keeps every twig that it had. That
+// it's no colder deeper down is only tested, since warmth is worked out in floating point.
+pub proof fn no_colder_keeps_its_twigs(
+  seed: Int,
+  rules: Rules,
+  from: Depths,
+  to: Depths,
+  site: Size,
+) {
+  require site < 5
+  claim if Yard.new(seed, rules, from) returns was
+      and Yard.new(seed, rules, to) returns now
+      and was.warmths[site] <= now.warmths[site] {
+    was.leaves.size == now.leaves.size and every i, leaf in was.leaves {
+      every twig in leaf.veins(was.warmths[site]) {
+        now.leaves[i].veins(now.warmths[site]).has(twig)
+      }
+    }
+  }
+
+  if Yard.new(seed, rules, from) returns was
+      and Yard.new(seed, rules, to) returns now
+      and was.warmths[site] <= now.warmths[site] {
+    growth.riper_in_any_winter(
+      rules,
+      was.warmths[site],
+      was.warmest,
+      now.warmths[site],
+      now.warmest,
+    )
+  }
+}
+
 // Whether any of the five crocks has a sprig of this microbe's.
 pub fn Yard.has_grown(self, microbe: Microbe) -> Bool {
   claim result == any warmth in @warmths {
