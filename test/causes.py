@@ -170,8 +170,8 @@ def check_headings(leaf, models):
             headings[joints[joint]] += [place(joint + heading) - place(joint) for place in ways]
 
 
-def check(seed, rules, options):
-    sheet = printed.run(seed, options)
+def check(seed, rules, options, more=()):
+    sheet = printed.run(seed, options, more)
     pictures = read_margin(sheet, rules)
     cabbages = printed.cabbages(sheet)
     assert {sprig.ink for sprig in max(cabbages).sprigs} == set(INKS.values()), rules
@@ -199,3 +199,7 @@ for odd in [
     ["F" + "+X" * 19, "F+++F+++F+++F+++FX", "F[++F][--F]" * 6],
 ]:
     check(1, odd, options=odd)
+
+# The drift's crock, buried deepest, buys sprigs that none does at the usual depths.
+for rules in [USUAL, ["F[+++X][---X]"] * 3]:
+    check(1, rules, options=rules, more=["--depths=32,66,66,4,49"])

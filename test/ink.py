@@ -64,7 +64,8 @@ def check_leaf(leaf, edge_width):
 
 def check(rules):
     """Returns how many microbes grew anything."""
-    sheet = printed.run(1, rules)
+    # Buried deepest, the drift's crock has every sprig that any depth buys in this winter.
+    sheet = printed.run(1, rules, ["--depths=32,66,66,4,49"])
 
     # The geometry above is that of round ends, in leaves that share one grid.
     assert sheet.get("stroke-linecap") == "round"
@@ -86,6 +87,7 @@ assert check([]) == 3
 for rule in [
     "FX",
     "F[+FX][-FX]",
+    "F[+++X][---X]",                 # It has room for the last degree-day's sprig.
     "F" + "+X" * 18,
     "F[++FX][--FX]" * 8,
     "F++F++F++F++F++F++F++F++<<FX",  # It curls back to the vein that it grew from.
