@@ -36,19 +36,37 @@ is refused at once, with exit code 2. The usual print takes well under a second,
 about 5 minutes: a fork and a curl of 200 buds each, and a long feather that seldom has room at any
 of them (slow/slowest.py).
 
+## Choosing the depths
+`--depths` gives the five lids' depths in centimeters, from the left. Each is a whole number from 4
+to 66, in plain digits with no leading zero, and only commas go between them. The usual depths are
+`32,4,66,4,49`.
+
+    tmp/main --depths 60,4,20,4,66 --out my-depths.svg
+
+The weather and the snow stay as they are, so moving one lid changes no other crock's warmth or
+veins, and a crock that's buried deeper keeps every sprig that it had. The yard shows each crock at
+its depth, with ice as far as the frost reaches. Plates, reports and warnings use the new warmths.
+
+Every winter has a half-frozen crock, so depths that leave none, such as `66,66,66,66,66`, are
+refused. It's enough to leave the `frozen` crock at 4 cm, or to raise another well into the frost.
+NOTES.md has the exact rule.
+
 ## A close-up
 `--crock C` carves a plate of one crock's cabbage in place of the yard, over three times as wide and
 with no ice. Its tag gives the winter, the crock's number, its warmth and its tally. C is 1 to 5 from
-the left, or `drift` or `frozen` for the shallow crock that's beneath that winter's drift or isn't.
+the left, or `drift` or `frozen` for the one of crocks 2 and 4 that's beneath that winter's drift or
+isn't, however deep they're buried.
 
     tmp/main --crock drift --out lace.svg
 
 ## A comparison
-With `--crock`, any of `--against-crock`, `--against-seed`, `--against-fork`, `--against-curl` and
-`--against-feather` puts a second cabbage to the right. Whatever they don't give is as on the left.
+With `--crock`, any of `--against-crock`, `--against-seed`, `--against-depths`, `--against-fork`,
+`--against-curl` and `--against-feather` puts a second cabbage to the right. Whatever they don't give
+is as on the left.
 
     tmp/main --crock 1 --against-crock 5 --out two-crocks.svg
     tmp/main --crock drift --against-seed 2 --out each-winters-drift.svg
+    tmp/main --crock 1 --against-depths 50,4,66,4,49 --out deeper.svg
     tmp/main --crock 3 --against-curl 'F[--X]F+++F+++F+++<F' --out two-curls.svg
 
 A sprig is *shared* if the other cabbage has one of the same microbe with exactly the same twigs in
@@ -76,8 +94,10 @@ That's the earliest degree-day that bought an unshared sprig on either side. If 
 last line is `the same veins`.
 
 ## Errors and warnings
-Any other C, or an `--against-` option without `--crock`, exits with 2, makes nothing, and names the
-option. The right's rules are judged like the left's, after them, and named as in `--against-fork`.
+Any other C, a list of depths of any other form, or an `--against-` option without `--crock`, exits
+with 2, makes nothing, and names the option. A bad list is reported after a bad crock and before a
+bad rule. Depths that leave no crock half frozen are refused in the same way, but last. The right's
+depths and rules are judged like the left's, after them, and named as in `--against-fork`.
 
 Plates and reports get the warning that a rule found no room too. It judges all five crocks of a
 side's winter, shown or not. The right's warnings follow the left's, and name `--against-fork` and so
@@ -101,6 +121,14 @@ each X counts, even one that repeats a bud, and that no shorter rule is called t
 tested. The shortcut that refuses a long sprig quickly is proved to refuse none that its leaf would
 accept (src/snags.stet). Nothing is proved about time.
 
+Proved of a yard that's grown with chosen depths, for any winter and rules (src/yard.stet):
+- A crock whose lid stays put keeps its warmth and its veins, wherever the other lids go.
+- A crock that's moved to where it's no colder keeps every twig that it had. That it's never colder
+  deeper down is only tested, since warmth is worked out in floating point.
+
+Reading the list, using each lid's own depth, and refusing just the depths that leave no crock half
+frozen are only tested.
+
 Proved of plates and comparisons:
 - A lifted cabbage has its yard's growth and its crock's warmth, and those are what's handed to the
   carver, whatever it's set against.
@@ -121,7 +149,8 @@ Checked on every run, with a proof that the check is never skipped:
 - A leaf's outline is closed, and its base is strictly inside it.
 - Two twigs' inks touch only where they're joined, as NOTES.md defines that, and no ink shows beyond
   the line around its leaf. This check is in floating point, and its own geometry is only tested.
-- The crock beneath the drift gets at least 200 degree-days, as the drift is deepened until it does.
+- The crock beneath the drift gets at least 200 degree-days at its usual 4 cm, as the drift is
+  deepened until it does.
 
 Only tested:
 - No two leaves overlap, so the veins of one can't cross another's.
@@ -146,4 +175,5 @@ Only tested:
 - The tags, the key and the margin's labels spell the right words and numbers. The shapes of the
   letters themselves were checked only by eye.
 - Every winter has a half-frozen, nearly bare crock, and more cover never makes a crock colder. The
-  ice, the frost line and the drift are printed where they belong (test/yard.py).
+  ice, the frost line and the drift are printed where they belong, and each crock is printed whole,
+  at its chosen depth, with its tag beneath it (test/yard.py).
