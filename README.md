@@ -104,51 +104,54 @@ side's winter, shown or not. The right's warnings follow the left's, and name `-
 on, even for a rule that's taken from the left.
 
 ## What's proved, and what's tested
-Proved of the veins that are grown, for any rules and any warmth:
-- Crocks of equal warmth have the same veins, and a riper cabbage has every branch of a less ripe
-  one. That holds from one winter to another too (src/history.stet).
+The proofs are about the veins as they're grown and compared. It's only tested that your options
+pick the right winter, depths, rules and crock for each side, and that the picture or the report
+shows what was grown. Nothing proves that any sprig grows, or how long a run takes.
+
+Proved of the veins, for any rules and any warmth:
+- With the same rules, crocks of equal warmth have the same veins, and a riper cabbage has every
+  branch of a less ripe one. That holds from one winter to another too (src/history.stet).
 - Every twig is a rib, or is marked as a fork of degree-days 1 to 50, a curl of 51 to 125, or a
   feather of a later one. That it has that microbe's shape is only tested.
-- Within a leaf, the veins' center lines never cross: a twig meets older ones only at its own root.
-- Both ends of every twig are strictly inside its leaf, its center line never meets the edge, and
-  it's joined to the leaf's base (src/staying_inside.stet).
+- Veins never cross away from a joint: within a leaf, a twig's center line meets older ones only at
+  the point that it grows from. Nothing rules out a crossing at that point. With a rule that
+  branches at once, such as `[+FX][-FX]`, a sprig can lie across a rib or another sprig there.
+- Veins never leave their leaf: each twig's center line is strictly inside it, and is joined to the
+  leaf's base (src/staying_inside.stet).
 
-The last two hold because each twig is checked as it's added, and the check for a crossing is proved
-to miss no shared point. These proofs stop short of the SVG, and don't say that anything grows.
+The last two hold because each twig is checked as it's added, and a sprig with a bad twig doesn't
+grow. That check is proved to miss no other point where two center lines meet.
 
-It's also proved that an accepted rule has at most 300 twigs and buds, and 2,000 characters. That
-each X counts, even one that repeats a bud, and that no shorter rule is called too long, are only
-tested. The shortcut that refuses a long sprig quickly is proved to refuse none that its leaf would
-accept (src/snags.stet). Nothing is proved about time.
-
-Proved of a yard that's grown with chosen depths, for any winter and rules (src/yard.stet):
+Proved of chosen depths, for any winter and rules (src/yard.stet):
 - A crock whose lid stays put keeps its warmth and its veins, wherever the other lids go.
-- A crock that's moved to where it's no colder keeps every twig that it had. That it's never colder
-  deeper down is only tested, since warmth is worked out in floating point.
-
-Reading the list, using each lid's own depth, and refusing just the depths that leave no crock half
-frozen are only tested.
+- A crock that's buried deeper keeps every twig that it had, provided that it's no colder there.
+  That it never is colder is only tested.
 
 Proved of plates and comparisons:
-- A lifted cabbage has its yard's growth and its crock's warmth, and those are what's handed to the
-  carver, whatever it's set against.
-- Given two lists of sprigs, a sprig gets a pale ink exactly when the other list has one of the same
-  microbe with the same twigs, and only ribs are black. A comparison sorts sprigs into shared, only
-  left and only right by the same rule, and parts at the earliest unshared one (src/comparison.stet).
-- Swapping the lists swaps the unshared sprigs and keeps the day on which they part, and a list never
-  parts from itself.
+- A cabbage that's lifted out for a plate has the veins and the warmth that it has in its yard,
+  whatever it's set against.
+- A sprig counts as shared, and gets a pale ink, exactly when the other side has one of the same
+  microbe with the same twigs. Only ribs are black.
+- Two cabbages part at the earliest degree-day that bought an unshared sprig, and a cabbage never
+  parts from itself (src/comparison.stet).
+- Swapping the sides swaps the unshared sprigs, and keeps the degree-day at which they part. That
+  the count of shared sprigs stays the same is only tested.
 
-Finding the crock that C names, gathering a cabbage's twigs into those lists, giving each side the
-other's list, and writing the SVG and the report are only tested. So is that both sides have equally
-many shared sprigs.
+The last three start from a list of each side's sprigs. Gathering a cabbage's twigs into that list,
+and handing it to the other side, are only tested.
 
-The compiler also checks that making a print, a plate or a report uses no clock, file or fresh
-randomness, so the same options give the same one.
+Also proved:
+- An accepted rule has at most 300 twigs and buds, and 2,000 characters. That an X counts even if it
+  repeats a bud, and that no shorter rule is called too long, are only tested.
+- The shortcut that saves time on long rules refuses no sprig that its leaf would accept
+  (src/snags.stet).
+- Making a print, a plate or a report uses no clock, file or fresh randomness, so the same options
+  give the same one.
 
 Checked on every run, with a proof that the check is never skipped:
 - A leaf's outline is closed, and its base is strictly inside it.
-- Two twigs' inks touch only where they're joined, as NOTES.md defines that, and no ink shows beyond
-  the line around its leaf. This check is in floating point, and its own geometry is only tested.
+- Two twigs' inks touch only near where they're joined (NOTES.md says how near), and no ink shows
+  beyond the line around its leaf. That this check measures the ink correctly is only tested.
 - The crock beneath the drift gets at least 200 degree-days at its usual 4 cm, as the drift is
   deepened until it does.
 
@@ -164,6 +167,7 @@ Only tested:
 - The ice shows over the veins, and at least a third of each shows through it, but for beneath its
   fine rim (test/ice.py, which needs no browser).
 - A rule whose twigs cross or overlap is refused, whichever way it faces.
+- A well-formed list of depths is refused exactly when it leaves no crock half frozen.
 - A microbe gets its warning exactly when the print has none of its sprigs. Only the search of the
   five crocks for one is proved (src/yard.stet).
 - A plate shows just the veins of its yard's print, large, whole and with no ice, and pale where
