@@ -1,5 +1,46 @@
 # Reviews
 
+## 2027-01-07, a second look, at 0c47601
+I found one small bug. The two questions in the review below are still open.
+
+### Bug: a rule with a very short twig finds "no room" where there's plenty
+- Input: `--crock drift --report --feather "$(printf 'F<%.0s' $(seq 26))"`. That's `F<` 26 times,
+  a straight line of ever shorter twigs, well within the limits.
+- The right answer: about 255 feathers and nothing unspent, as `F<` 20 or 22 times gives, and `F`
+  too. The margin shows the same straight line for them all, and a straight line's ink can't run
+  together. README.md says that a microbe "gives up only when even its smallest has no room".
+- What it did: `96 feathers, 159 unspent`, with exit code 0 and no warning. Its shortest feather is
+  549 long in the SVG, where the smallest size is 280. Set it against `F<` 20 times on a plate, and
+  there's bare paper where the other cabbage has its smaller feathers.
+- More of the same, all with `--crock drift --report`:
+
+  | Rule | What it did | A shorter rule of the same shape |
+  |-|-|-|
+  | `--feather`, `F` 300 times | 198 feathers, 57 unspent | 250 times: 255 feathers |
+  | `--curl`, the spiral `F++<` 32 times | 24 curls | 30 times: 75 curls |
+  | `--fork`, `F<` 33 times | no forks, and "this rule found no room", in a bare cabbage | 30 times: 50 forks |
+
+- The owner may prefer that such a sprig doesn't grow, and an earlier ticket asked that rules within
+  the limits keep their prints. But then the user should be told the real reason. Neither README.md
+  nor NOTES.md says that a twig can be too short. Only at 43 times is `F<` refused as "too small".
+
+### What else I tried, with nothing wrong
+- One shape spelled two ways. 1,030 random rules grew the same veins with their budless branches
+  shuffled, and 885 more were refused in both orders. Sixteen rules, for each microbe, grew the same
+  veins inside brackets, after a full turn, and after up to 1,600 `<`. After 1,660 `<` they no longer
+  do, which I don't count, as nobody would write that.
+- Saving: a write cut short, runs killed at seven moments, two runs saving one file at once, a hard
+  link, a name of 255 bytes, odd names, appending through /dev/stdout, and closed standard streams.
+  The file was always the old print or a whole new one, and each failed write exited with 1.
+- Repeated, empty and misspelled options, values that look like options, and negative seeds. Another
+  locale, no environment and one core each gave the same bytes. The 24 given cases got their exit
+  codes, output and errors.
+- Nine sets of rules that were built to be slow, with the drift's crock at 66 cm. The slowest took
+  315 seconds, against 300 for slow/slowest.py's, and none took over 44 MB. README.md's figure stands.
+- By eye: a yard and two comparisons, with the longest seeds, rules that grow backward, buds at a
+  sprig's foot, and both rows of the margin. A rule of 60 twigs and 40 buds is a beaded bar in the
+  margin, and its text is too small to read without zooming.
+
 ## 2027-01-07, at 64b579b
 I found no clear bug. Two things that a user could take for one are left for the owner.
 
