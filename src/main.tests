@@ -525,3 +525,38 @@ test "the frost is judged after every rule" with scenarios {
       == too_long("--against-feather")
   })
 }
+
+test "a straight line with the bud in its middle grows only where it crosses no vein"
+    with scenarios {
+  (option, tally) = each(
+    ("--fork", "5 forks, 75 curls, 255 feathers, 45 unspent"),
+    ("--feather", "50 forks, 75 curls, 44 feathers, 211 unspent"),
+  )
+  with_tool(() => {
+    expect run_command("--crock drift {option} '[+++++++++F]F' --report")
+      == CommandResult { stdout: "winter 1, crock 2: 380 degree-days, {tally}\n" }
+  })
+}
+
+test "a narrow V still finds room for all its forks" with scenarios {
+  with_tool(() => {
+    expect run_command("--crock drift --fork '[+FX][-FX]' --report") == CommandResult {
+      stdout: "winter 1, crock 2: 380 degree-days, 50 forks, 75 curls, 255 feathers, 0 unspent\n",
+    }
+  })
+}
+
+test "a wide V runs out of buds where it wouldn't lie across a vein" with scenarios {
+  with_tool(() => {
+    expect run_command("--fork '[+++FX][---FX]' --report") == CommandResult {
+      stdout: """
+        winter 1, crock 1: 36 degree-days, 28 forks, 0 curls, 0 feathers, 8 unspent
+        winter 1, crock 2: 380 degree-days, 28 forks, 75 curls, 255 feathers, 22 unspent
+        winter 1, crock 3: 264 degree-days, 28 forks, 75 curls, 139 feathers, 22 unspent
+        winter 1, crock 4: 5 degree-days, 5 forks, 0 curls, 0 feathers, 0 unspent
+        winter 1, crock 5: 115 degree-days, 28 forks, 65 curls, 0 feathers, 22 unspent
+
+        """,
+    }
+  })
+}
