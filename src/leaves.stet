@@ -1,6 +1,7 @@
 // A leaf and its veins. Growth may propose any sprig, but only this module can add one.
 import ./grammar { Microbe }
 import ./ink { smudges, spills_over }
+import ./joints { keeps_to_one_gap }
 import ./outlines { encloses, is_closed, stays_inside }
 import ./segments { Point, Segment, runs_into }
 
@@ -22,10 +23,12 @@ pub type Leaf {
   pub readonly twigs: List<Twig>,
 }
   claim is_closed(@outline) and encloses(@outline, @base)
-  // Veins never cross.
+  // Veins never cross. A twig meets older ones only at its root, and its sprig doesn't lie across
+  // them there.
   claim every i in 0..@twigs.size {
     every j in 0..i { not runs_into(@twigs[i].line, @twigs[j].line) }
   }
+  claim every i in 0..@twigs.size { keeps_to_one_gap(@twigs[i], @twigs[..i]) }
   // Veins never leave the leaf: both ends of each are inside, and it never reaches the outline.
   claim every twig in @twigs {
     encloses(@outline, twig.line.root) and encloses(@outline, twig.line.tip)

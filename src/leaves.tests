@@ -1,3 +1,5 @@
+import ./plane { direction }
+
 fn twig(x1: i16, y1: i16, x2: i16, y2: i16, ripeness: Warmth = 0) -> Twig {
   line = Segment { root: Point { x: x1, y: y1 }, tip: Point { x: x2, y: y2 } }
   Twig { line, width: 1, cause: none, ripeness }
@@ -40,6 +42,44 @@ test "one bad twig keeps out its whole sprig" {
   var leaf = square_leaf()
   expect not leaf.add([twig(50, 50, 70, 30, 3), bad])
   expect leaf.twigs == square_leaf().twigs
+}
+
+// One of 24 ways out of the rib's tip, counterclockwise from the rib itself, which is 0.
+type Bearing = Int where 1 <= it < 24
+
+fn arms(bearings: [Bearing], ripeness: Warmth) -> List<Twig> {
+  tip = Point { x: 50, y: 50 }
+  bearings.map(bearing => {
+    end = Point.nearest(tip.vec() + direction(15.0 * F64(bearing) - 90.0).scale(40.0))
+    Twig { line: Segment { root: tip, tip: end }, width: 1, cause: :fork, ripeness }
+  })
+}
+
+test "a sprig grows from a joint just when all its arms lie in one gap there" (
+  sprigs: [([Bearing; 3], u8); 6],
+) {
+  var leaf = square_leaf(), taken = List<Bearing>()
+  for day, (drawn, size) in sprigs {
+    bearings = Set.of(drawn[..=size % 3]).keys().filter(bearing => not taken.has(bearing))
+    gaps = Set.of(bearings.map(bearing => taken.count(older => older < bearing)))
+    expect leaf.add(arms(bearings, day + 1)) == (gaps.size <= 1)
+    if gaps.size <= 1 { taken.append(bearings) }
+  }
+}
+
+test "two sprigs may leave a joint on opposite sides of a rib, but one may not" {
+  (left, right) = (Bearing(each(13..24)), Bearing(each(1..12)))
+  var leaf = square_leaf()
+  expect leaf.add(arms([12], 0))
+  expect not leaf.add(arms([left, right], 1)) and not leaf.add(arms([right, left], 1))
+  expect leaf.add(arms([left], 1)) and leaf.add(arms([right], 2))
+}
+
+test "a later sprig may grow between an older one's arms, but not astride one" {
+  var leaf = square_leaf()
+  expect leaf.add(arms([6, 18], 1))
+  expect not leaf.add(arms([10, 14, 20], 2))
+  expect leaf.add(arms([10, 14], 2))
 }
 
 fn inked(width: Int, twigs: [Twig]) -> List<Twig> { twigs.map(thin => Twig { ..thin, width }) }

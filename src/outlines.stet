@@ -1,5 +1,5 @@
 // What it is for a point to be inside a leaf's outline, in exact arithmetic.
-import ./segments { Point, Segment, runs_into, shares_no_point }
+import ./segments { Point, Segment, runs_into, shares_no_point, side_of }
 
 part staying_inside
 
@@ -14,12 +14,6 @@ pub fn is_closed(outline: [Segment]) -> Bool {
 pub fn encloses(outline: [Segment], point: Point) -> Bool {
   outline.all(edge => not lies_on(point, edge))
     and outline.count(edge => ray_crosses(point, edge)) % 2 == 1
-}
-
-// This is positive on the left of the segment's line, negative on its right, and 0 on it.
-fn side_of(line: Segment, point: Point) -> Int {
-  (line.tip.x - line.root.x) * (point.y - line.root.y)
-    - (line.tip.y - line.root.y) * (point.x - line.root.x)
 }
 
 fn lies_on(point: Point, edge: Segment) -> Bool {

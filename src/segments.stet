@@ -29,6 +29,12 @@ fn gap_between(a1: Coordinate, a2: Coordinate, b1: Coordinate, b2: Coordinate) -
   max(min(a1, a2) - max(b1, b2), min(b1, b2) - max(a1, a2))
 }
 
+// This is positive on the left of the segment's line, negative on its right, and 0 on it.
+pub fn side_of(line: Segment, point: Point) -> Int {
+  (line.tip.x - line.root.x) * (point.y - line.root.y)
+    - (line.tip.y - line.root.y) * (point.x - line.root.x)
+}
+
 type Offset = Int where -2_000_000 <= it <= 2_000_000
 
 // Whether `new` meets `other` anywhere but at its own root, which is where a twig joins its parent.

@@ -1,6 +1,10 @@
 #!/usr/bin/env python3
 """Reads the built program's SVG, and checks the spec's rules with geometry of its own."""
+import bisect
 import itertools
+import math
+import random
+from collections import defaultdict
 
 import printed
 
@@ -25,9 +29,32 @@ def is_inside(p, edges):
     return sum((side(a, b, p) > 0) == (b[1] > a[1]) for a, b in spanning) % 2 == 1
 
 
+def bearing(start, end):
+    return math.atan2(end[1] - start[1], end[0] - start[0])
+
+
+def check_joints(leaf):
+    """The twigs that a sprig has at a joint lie in one gap between the older twigs there."""
+    def day(sprig):
+        return 0 if sprig.title == "rib" else int(sprig.title.split()[-1])
+
+    older = defaultdict(list)
+    for sprig in sorted(leaf.sprigs, key=day):
+        ours = defaultdict(list)
+        for root, tip in sprig.twigs:
+            ours[root].append(bearing(root, tip))
+            ours[tip].append(bearing(tip, root))
+        for joint, bearings in ours.items():
+            if walls := sorted(older[joint]):
+                gaps = {bisect.bisect(walls, way) % len(walls) for way in bearings}
+                assert len(gaps) == 1, f"{sprig.title} lies across an older vein at {joint}"
+            older[joint] += bearings
+
+
 def check_geometry(leaves):
     lines = []
     for leaf in leaves:
+        check_joints(leaf)
         edges = list(zip(leaf.outline, leaf.outline[1:] + leaf.outline[:1]))
         assert all(is_inside(end, edges) for twig in leaf.twigs for end in twig)
         assert all(sprig.ink == printed.INKS[sprig.title.split(",")[0]] for sprig in leaf.sprigs)
@@ -64,3 +91,19 @@ assert check([], [1, 2], ["--depths=4,66,30,66,50"])[-1][0] > usual[-1][0]
 for rule in ["FX", "F[+FX][-FX]", "F" + "+X" * 18, "F+++F+++F+++F+++FX", "F[++FX][--FX]" * 8]:
     odd = check([rule] * 3, [1, 2])
     assert odd[-1][1] > odd[0][1]
+
+
+def branching(rng):
+    """A rule with two to four twigs that begin at its bud, and perhaps a new bud there."""
+    arms = [
+        "[" + "+" * turns + rng.choice(["F", "FX", "XF", "<FX", "F[+X][-X]"]) + "]"
+        for turns in rng.sample(range(18), rng.randint(2, 4))
+    ]
+    return "".join(arms)
+
+
+RIB_TWIGS = 5 * 16
+rng = random.Random(1)
+for rules in [["[+++++++++F]F"] * 3, ["[+FX][-FX]"] * 3] + [[branching(rng) for _ in range(3)] for _ in range(20)]:
+    _, twigs = check(rules, [1])[-1]
+    assert twigs > RIB_TWIGS, rules
