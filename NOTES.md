@@ -9,7 +9,9 @@
 ## Rules that must always hold
 1. Crocks that get the same warmth grow exactly the same veins, in any winter.
 2. A riper cabbage contains every branch of a less ripe one.
-3. Veins never cross, whatever rules I give.
+3. Veins never cross, at a bud or anywhere else, whatever rules I give. The older twigs that begin
+   or end at a bud, ribs included, divide the circle around it into gaps, and all of a new sprig's
+   twigs that begin there lie in one gap.
 4. Veins never leave their leaf, whatever rules I give.
 5. I can trace any twig to its cause: it's part of a whole copy of one picture in the margin, in
    that picture's ink (or its pale tint, if the sprig is shared), and the microbes take over in

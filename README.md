@@ -30,6 +30,12 @@ standard error:
 
     crocks: --fork: this rule found no room, so no crock has any forks
 
+A rule may branch at its bud, as `[+FX][-FX]` does. Its sprig then has room only where all the twigs
+that begin at the bud lie in one gap between the older veins there, so it never lies across a rib or
+another sprig. `[+++++++++F]F`, a straight line with the bud in its middle, grows just five forks,
+one on each rib's tip. Two sprigs may still leave one joint on opposite sides of a rib, and a later
+one may grow between an older one's arms.
+
 A rule may have 300 F's and X's together, and 2,000 characters in all, counting spaces. A longer one
 is refused at once, with exit code 2. The usual print takes well under a second, and `FX` repeated
 150 times, for all three microbes, about 8 seconds. The slowest known rules within the limits take
@@ -113,9 +119,10 @@ Proved of the veins, for any rules and any warmth:
   branch of a less ripe one. That holds from one winter to another too (src/history.stet).
 - Every twig is a rib, or is marked as a fork of degree-days 1 to 50, a curl of 51 to 125, or a
   feather of a later one. That it has that microbe's shape is only tested.
-- Veins never cross away from a joint: within a leaf, a twig's center line meets older ones only at
-  the point that it grows from. Nothing rules out a crossing at that point. With a rule that
-  branches at once, such as `[+FX][-FX]`, a sprig can lie across a rib or another sprig there.
+- Veins never cross: within a leaf, a twig's center line meets older ones only at the point that it
+  grows from, and the twigs that one degree-day grew from that point all lie in one gap between the
+  older ones (src/joints.stet). The sum that puts three twigs in order around a point is only
+  tested, and so is that a degree-day buys no more than one sprig.
 - Veins never leave their leaf: each twig's center line is strictly inside it, and is joined to the
   leaf's base (src/staying_inside.stet).
 
@@ -160,8 +167,8 @@ Only tested:
 - With the usual rules, every degree-day buys a sprig until the cabbage is lace.
 - A microbe offers its sprig to every bud, oldest first, and gives up only when even its smallest has
   no room. The growth is compared with a plain model of that (src/growth.tests).
-- The SVG shows just the veins that were grown. test/veins.py checks their center lines, and
-  test/ink.py their ink, with geometry of their own.
+- The SVG shows just the veins that were grown. test/veins.py checks their center lines and their
+  joints, and test/ink.py their ink, with geometry of their own.
 - Nothing but older veins and the see-through ice is printed over a sprig, and the pointer finds
   each sprig's title (test/browser.py, which is skipped unless Chromium is installed).
 - The ice shows over the veins, and at least a third of each shows through it, but for beneath its

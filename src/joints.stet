@@ -15,6 +15,17 @@ pub spec fn keeps_to_one_gap(twig: Twig, older: [Twig]) -> Bool {
   }
 }
 
+// Whether the twig, with an arm that its sprig already has, would lie across the older veins.
+pub fn straddles(twig: Twig, older: [Twig]) -> Bool {
+  claim result == not keeps_to_one_gap(twig, older)
+
+  older.any(arm => {
+    are_arms(twig, arm)
+      and older.any(vein => is_in_arc(vein, twig, arm))
+      and older.any(vein => is_in_arc(vein, arm, twig))
+  })
+}
+
 // Whether the two begin at one joint of one sprig. A sprig is all that one degree-day bought.
 fn are_arms(one: Twig, other: Twig) -> Bool {
   one.line.root == other.line.root and one.ripeness == other.ripeness

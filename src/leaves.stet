@@ -1,7 +1,7 @@
 // A leaf and its veins. Growth may propose any sprig, but only this module can add one.
 import ./grammar { Microbe }
 import ./ink { smudges, spills_over }
-import ./joints { keeps_to_one_gap }
+import ./joints { keeps_to_one_gap, straddles }
 import ./outlines { encloses, is_closed, stays_inside }
 import ./segments { Point, Segment, runs_into }
 
@@ -61,6 +61,7 @@ fn Leaf.accepts(self, twig: Twig, older: [Twig]) -> Bool {
   @outline.all(edge => not runs_into(twig.line, edge) and not spills_over(twig, edge))
     and older.all(other => not runs_into(twig.line, other.line))
     and (twig.line.root == @base or older.any(parent => bears(parent, twig)))
+    and not straddles(twig, older)
     and not smudges(twig, older)
 }
 
