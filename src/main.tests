@@ -560,3 +560,51 @@ test "a wide V runs out of buds where it wouldn't lie across a vein" with scenar
     }
   })
 }
+
+fn may_grow_fewer(option: Str, microbe: Str) -> Text {
+  "crocks: {option}: this rule's shortest twig may be too fine to carve, so fewer {microbe}s may grow\n"
+}
+
+fn too_fine_for_any(option: Str, microbe: Str) -> Text {
+  "crocks: {option}: this rule's shortest twig may be too fine to carve, and no crock has any {microbe}s\n"
+}
+
+test "a rule that's too fine keeps its sprigs, and I'm told why they may be few" with scenarios {
+  (microbe, rule, tally) = each(
+    ("feather", "F<".repeat(26), "75 curls, 96 feathers, 159 unspent"),
+    ("curl", "F++<".repeat(32), "24 curls, 255 feathers, 51 unspent"),
+  )
+  with_tool(() => {
+    expect run_command("--crock drift --{microbe} '{rule}' --report") == CommandResult {
+      stdout: "winter 1, crock 2: 380 degree-days, 50 forks, {tally}\n",
+      stderr: may_grow_fewer("--{microbe}", microbe),
+    }
+  })
+}
+
+test "a rule that's too fine to grow at all isn't said to lack room" with scenarios {
+  with_tool(() => {
+    expect run_command("--crock drift --fork '{"F<".repeat(33)}' --report") == CommandResult {
+      stdout: "winter 1, crock 2: 380 degree-days, 0 forks, 75 curls, 255 feathers, 50 unspent\n",
+      stderr: too_fine_for_any("--fork", "fork"),
+    }
+  })
+}
+
+test "the right's rule is called too fine, though the crock shown is too cold for it"
+    with scenarios {
+  with_tool(() => {
+    expect run_command("--crock 1 --against-curl 'F{"<".repeat(23)}F' --report") == CommandResult {
+      stdout: """
+        left: winter 1, crock 1: 36 degree-days, 36 forks, 0 curls, 0 feathers, 0 unspent
+        right: winter 1, crock 1: 36 degree-days, 36 forks, 0 curls, 0 feathers, 0 unspent
+        shared: 36 forks, 0 curls, 0 feathers
+        only left: 0 forks, 0 curls, 0 feathers
+        only right: 0 forks, 0 curls, 0 feathers
+        the same veins
+
+        """,
+      stderr: may_grow_fewer("--against-curl", "curl"),
+    }
+  })
+}
