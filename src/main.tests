@@ -34,7 +34,7 @@ test "a bad rule is named, and nothing is saved" with scenarios {
 }
 
 test "a print that can't be saved is reported, with no warning beside it" with scenarios {
-  rule = each("", "--fork '{no_room}'")
+  rule = each("", "--fork '{no_room}'", "--fork '{"F<".repeat(26)}'")
   with_tool(() => {
     expect run_command("{rule} -o nowhere/a.svg") == CommandResult {
       exit_code: 1,
@@ -59,12 +59,21 @@ test "a rule that finds no room is named, and the print is still saved" with sce
   })
 }
 
-// A line for each microbe that has no sprig anywhere in the print.
-fn warnings_for(svg: Str) -> Text {
-  ["fork", "curl", "feather"]
-    .filter(name => not svg.contains("<title>{name}, degree-day "))
-    .map(name => "crocks: --{name}: this rule found no room, so no crock has any {name}s\n")
-    .join("")
+// A line for each microbe whose rule is too fine, or that has no sprig anywhere in the print.
+fn warnings_for(svg: Str, is_too_fine: [Bool]) -> Text {
+  var lines = ""
+  for at, name in ["fork", "curl", "feather"] {
+    has_any = svg.contains("<title>{name}, degree-day ")
+    if is_too_fine[at] and has_any {
+      lines += may_grow_fewer("--{name}", name)
+    } else if is_too_fine[at] {
+      lines += too_fine_for_any("--{name}", name)
+    } else if not has_any {
+      lines += "crocks: --{name}: this rule found no room, so no crock has any {name}s\n"
+    }
+  }
+
+  lines
 }
 
 // Whether some of these grow depends on the buds that the earlier microbes leave.
@@ -76,7 +85,7 @@ table Sample | rule: Str {
   hairpin    | "+++++F++++++++FFF"
 }
 
-test "I'm warned about a microbe exactly when no crock has any of its sprigs" (
+test "with no rule too fine, I'm warned about just the microbes that no crock has a sprig of" (
   seed: Int,
   samples: [Sample; 3],
 ) with scenarios {
@@ -85,7 +94,7 @@ test "I'm warned about a microbe exactly when no crock has any of its sprigs" (
   with_tool(() => {
     run = run_command("--seed={seed} '--fork={fork}' '--curl={curl}' '--feather={feather}'")
     expect run.exit_code == 0 and run.stdout.ends_with("</svg>\n")
-    expect run.stderr == warnings_for(run.stdout)
+    expect run.stderr == warnings_for(run.stdout, is_too_fine: [false; 3])
   })
 }
 
@@ -606,5 +615,91 @@ test "the right's rule is called too fine, though the crock shown is too cold fo
         """,
       stderr: may_grow_fewer("--against-curl", "curl"),
     }
+  })
+}
+
+// A stem of whole twigs, and one more that's shortened, but never so much that it's refused.
+type Stem = Int where 1 <= it <= 8
+type Shrinks = Int where 0 <= it <= 36
+
+test "a straight line gets a sprig for every degree-day, or I'm told that it may be too fine" (
+  microbe: Microbe,
+  stem: Stem,
+  shrinks: Shrinks,
+) with scenarios {
+  set_time_limit(120s)
+  line = "F".repeat(stem) + "<".repeat(shrinks) + "F"
+  with_tool(() => {
+    run = run_command("--crock drift --{microbe.name} '{line}' --report")
+    expect run.exit_code == 0 and not run.stderr.contains("no room")
+    expect run.stdout.ends_with(" 0 unspent\n") or run.stderr.contains(" too fine ")
+  })
+}
+
+// The short twig carries the stem on, or turns back from its tip, or is beside a sprig with no
+// room.
+type Shape = straight(Stem) | hook(Stem) | cramped
+data Drawn { shape: Shape, shrinks: Shrinks }
+
+fn Drawn.rule(self) -> Text {
+  short = "<".repeat(@shrinks) + "F"
+  match @shape {
+    :straight(stem) => "{"F".repeat(stem)}{short}"
+    :hook(stem) => "{"F".repeat(stem)}++++++{short}"
+    :cramped => "[-----{short}]{no_room}"
+  }
+}
+
+fn Drawn.is_too_fine(self) -> Bool {
+  short = 0.8.powi(@shrinks)
+  furthest = match @shape {
+    :straight(stem) => F64(stem) + short
+    :hook(stem) => F64(stem)
+    :cramped => 2.765  // That's the end of FF<+F.
+  }
+
+  short / furthest < 0.006
+}
+
+test "a microbe gets one warning if it's too fine or has no sprig, and otherwise none" (
+  seed: Int,
+  drawn: [Drawn; 3],
+) with scenarios {
+  set_time_limit(120s)
+  options = Microbe.all.map(microbe => "--{microbe.name} '{drawn[Int(microbe)].rule()}'").join(" ")
+  with_tool(() => {
+    run = run_command("--seed={seed} {options}")
+    expect run.exit_code == 0 and run.stdout.ends_with("</svg>\n")
+    expect run.stderr == warnings_for(run.stdout, drawn.map(rule => rule.is_too_fine()))
+  })
+}
+
+test "F is too fine at 167 times, and not at 166" with scenarios {
+  with_tool(() => {
+    expect run_command("--fork {"F".repeat(166)} --report -o a") == CommandResult {}
+    expect run_command("--fork {"F".repeat(167)} --report -o a")
+      == CommandResult { stderr: may_grow_fewer("--fork", "fork") }
+  })
+}
+
+test "all kinds of warning come in one order, and each side's under its own names" with scenarios {
+  (fine, finer) = ("F<".repeat(26), "F<".repeat(40))
+  rules = "--feather '{fine}' --curl '{no_room}' --against-fork '{finer}'"
+  with_tool(() => {
+    expect run_command("--crock frozen {rules} {each("", "--report")} -o a") == CommandResult {
+      stderr: "crocks: --curl: this rule found no room, so no crock has any curls\n"
+        + may_grow_fewer("--feather", "feather")
+        + too_fine_for_any("--against-fork", "fork")
+        + "crocks: --against-curl: this rule found no room, so no crock has any curls\n"
+        + may_grow_fewer("--against-feather", "feather"),
+    }
+  })
+}
+
+test "a refusal comes with no warning that a rule is too fine" with scenarios {
+  fine = "--fork '{"F<".repeat(26)}'"
+  with_tool(() => {
+    expect run_command("{fine} --curl {"F".repeat(301)}") == too_long("--curl")
+    expect run_command("{fine} --depths 66,66,66,66,66") == out_of_the_frost("--depths", 1, 4)
   })
 }
