@@ -19,8 +19,9 @@
 6. In every winter, one crock is half frozen and nearly bare, one is beneath a drift, and a snug one
    fills with lace. More earth or snow over a crock never makes it colder.
 7. The same seed, depths and rules always give the same print.
-8. I'm warned about a microbe exactly when no crock has any of its sprigs. That goes for each side
-   of a comparison, and for all five crocks of its winter, shown or not.
+8. A microbe gets one warning if its rule is too fine or no crock has any of its sprigs, and
+   otherwise none. That goes for each side of a comparison, and for all five crocks of its winter,
+   shown or not.
 9. A cabbage on a plate has exactly the veins that it has in its own yard, whatever it's set against.
 10. A sprig is pale exactly when it's shared, and the report counts just what the plate shows.
 11. Swapping the sides only swaps left and right.
@@ -42,7 +43,8 @@
 - A crock's warmth is measured at its lid over 120 days, and rounded to whole degree-days.
 - Degree-days 1 to 50 buy forks, 51 to 125 buy curls, and the rest buy feathers.
 - A microbe offers its largest sprig to every bud, oldest first, and then smaller ones. If even its
-  smallest has no room, the rest of its degree-days buy nothing, as the crock's tally shows.
+  smallest has no room, or has a twig too short to carve, the rest of its degree-days buy nothing,
+  as the crock's tally shows.
 - A sprig sets out the way that its bud faces in the margin's picture, tilted by 30 degrees at most.
   If its rule begins with a turn, its first twig turns from there, as its own picture shows.
 - Rules 3 and 4 go for the ink too. Two twigs' inks may touch only if they're joined within six
@@ -62,7 +64,8 @@
   missing `--crock` is reported first, then a bad crock, a bad list of depths, a bad rule, and last
   depths that leave no crock half frozen. Of each kind, the left's comes before the right's.
 - The warnings come after the print, plate or report, in the order fork, curl, feather. A microbe
-  gets one even if it's the earlier microbes that left it no room.
+  gets one even if it's the earlier microbes that left it no room. A rule that's too fine is never
+  said to lack room, even if it does.
 - A print, plate or report that can't be saved exits with 1, and gives only that error.
 - A plate is as wide as the yard's sheet, and its cabbages are at least three times as wide as in the
   yard, with no ice. A comparison's sheet is taller, for its key and any second row of rules.

@@ -36,6 +36,14 @@ another sprig. `[+++++++++F]F`, a straight line with the bud in its middle, grow
 one on each rib's tip. Two sprigs may still leave one joint on opposite sides of a rib, and a later
 one may grow between an older one's arms.
 
+A sprig also doesn't grow if one of its twigs is too short to carve at that size. A rule is *too
+fine* if its shortest twig is less than 0.6% of the straight distance from its bud to its furthest
+joint, so `F` 167 times is too fine, and 166 times isn't. Such a rule grows what it can, and always
+gets one of these lines, the second in place of the one about room. The cure is to lengthen a twig.
+
+    crocks: --feather: this rule's shortest twig may be too fine to carve, so fewer feathers may grow
+    crocks: --fork: this rule's shortest twig may be too fine to carve, and no crock has any forks
+
 A rule may have 300 F's and X's together, and 2,000 characters in all, counting spaces. A longer one
 is refused at once, with exit code 2. The usual print takes well under a second, and `FX` repeated
 150 times, for all three microbes, about 8 seconds. The slowest known rules within the limits take
@@ -105,9 +113,9 @@ with 2, makes nothing, and names the option. A bad list is reported after a bad 
 bad rule. Depths that leave no crock half frozen are refused in the same way, but last. The right's
 depths and rules are judged like the left's, after them, and named as in `--against-fork`.
 
-Plates and reports get the warning that a rule found no room too. It judges all five crocks of a
-side's winter, shown or not. The right's warnings follow the left's, and name `--against-fork` and so
-on, even for a rule that's taken from the left.
+Plates and reports get the same warnings, that a rule found no room or is too fine. They judge all
+five crocks of a side's winter, shown or not. The right's warnings follow the left's, and name
+`--against-fork` and so on, even for a rule that's taken from the left.
 
 ## What's proved, and what's tested
 The proofs are about the veins as they're grown and compared. It's only tested that your options
@@ -150,6 +158,9 @@ and handing it to the other side, are only tested.
 Also proved:
 - An accepted rule has at most 300 twigs and buds, and 2,000 characters. That an X counts even if it
   repeats a bud, and that no shorter rule is called too long, are only tested.
+- A microbe has a warning exactly when its rule is too fine or none of the five crocks has any of
+  its sprigs. Measuring how fine a rule is, choosing the words, and printing each warning once are
+  only tested.
 - The shortcut that saves time on long rules refuses no sprig that its leaf would accept
   (src/snags.stet).
 - Making a print, a plate or a report uses no clock, file or fresh randomness, so the same options
@@ -166,7 +177,8 @@ Only tested:
 - No two leaves overlap, so the veins of one can't cross another's.
 - With the usual rules, every degree-day buys a sprig until the cabbage is lace.
 - A microbe offers its sprig to every bud, oldest first, and gives up only when even its smallest has
-  no room. The growth is compared with a plain model of that (src/growth.tests).
+  no room, or has a twig too short to carve. The growth is compared with a plain model of that
+  (src/growth.tests).
 - The SVG shows just the veins that were grown. test/veins.py checks their center lines and their
   joints, and test/ink.py their ink, with geometry of their own.
 - Nothing but older veins and the see-through ice is printed over a sprig, and the pointer finds
@@ -175,8 +187,6 @@ Only tested:
   fine rim (test/ice.py, which needs no browser).
 - A rule whose twigs cross or overlap is refused, whichever way it faces.
 - A well-formed list of depths is refused exactly when it leaves no crock half frozen.
-- A microbe gets its warning exactly when the print has none of its sprigs. Only the search of the
-  five crocks for one is proved (src/yard.stet).
 - A plate shows just the veins of its yard's print, large, whole and with no ice, and pale where
   they're shared. The report counts just what the plate shows, and swapping the sides only swaps
   them (test/plates.py, which finds the shared sprigs by itself).

@@ -32,6 +32,16 @@ pub type Rule {
 
 pub fn Rule.joints(self) -> List<Vec> { [xy(0.0, 0.0)] + @steps.map(step => step.to) }
 
+// A twig that's less than this share of its sprig's reach may round to nothing on the veins' grid,
+// and then its sprig doesn't grow.
+const finest_share = 0.006
+
+pub fn Rule.is_too_fine(self) -> Bool {
+  joints = @joints()
+  furthest = joints.map(joint => joint.length()).max() else panic("a rule has its bud")
+  @steps.any(step => (step.to - joints[step.from]).length() < finest_share * furthest)
+}
+
 pub fn Rule.is_same_as(self, other: Rule) -> Bool {
   @text.replace(" ", "") == other.text.replace(" ", "")
 }

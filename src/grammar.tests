@@ -32,6 +32,17 @@ expect Rule.parse("FF+++++++F+++++++FFF") fails :tangled
 expect Rule.parse("F" + "<".repeat(100) + "F") fails :tangled
 expect Rule.parse("<".repeat(1999) + "F") fails :tangled
 
+test "how fine a rule is doesn't depend on its scale or on which way it faces" {
+  start = each("", "+++++", "<".repeat(40), "<".repeat(1690))
+  expect not Rule.parse(start + "F".repeat(166)).is_too_fine()
+  expect Rule.parse(start + "F".repeat(167)).is_too_fine()
+}
+
+test "a twig is measured against the straight way to the furthest joint, and not along the veins" {
+  expect not Rule.parse("F".repeat(150) + "++++++" + "F".repeat(150)).is_too_fine()
+  expect not Rule.parse("[+++++++++{"F".repeat(150)}]{"F".repeat(150)}").is_too_fine()
+}
+
 test "turning full circle doesn't make more buds" {
   expect Rule.parse("F" + "+X".repeat(299)).buds.size == 18
 }

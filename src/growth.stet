@@ -63,7 +63,7 @@ fn Round.restart(edit self, reach: F64) {
   (@reach, @has_grown) = (reach, false)
 }
 
-// Returns the next bud to offer a rewrite, or none once even the smallest sprig has found no room.
+// Returns the next bud to offer a rewrite, or none once even the smallest sprig grows at no bud.
 fn Round.next_bud(edit self, microbe: Microbe) -> Bud? {
   (_, smallest) = reaches(microbe)
   while @unoffered.is_empty() and (@has_grown or @reach > smallest) {
@@ -118,7 +118,8 @@ fn Growth.pass_day(edit self, rules: Rules) {
   }
 }
 
-// Grows a whole sprig from the bud and returns its buds, or returns none if there's no room.
+// Grows a whole sprig from the bud and returns its buds. Returns none if there's no room, or if a
+// twig is too short to carve at this reach.
 fn Growth.rewrite(edit self, bud: Bud, microbe: Microbe, rule: Rule, reach: F64) -> List<Bud>? {
   claim @day == old @day and only_gains(old @leaves, @leaves, @day, microbe)
   claim if result is none { @leaves == old @leaves }
