@@ -1,10 +1,7 @@
 # Notes
 
 ## Open questions
-- May I bury every crock out of the frost? `--depths 66,66,66,66,66` is of the right form, but it
-  leaves no crock half frozen, which rule 6 asks of every winter. The ticket for `--depths` doesn't
-  lift that rule, so such depths are refused for now. If rule 6 is only meant for the usual depths,
-  the refusal (`check_frost` in src/main.stet) can go, and nothing else depends on it.
+None.
 
 ## Rules that must always hold
 1. Crocks that get the same warmth grow exactly the same veins, in any winter.
@@ -16,8 +13,8 @@
 5. I can trace any twig to its cause: it's part of a whole copy of one picture in the margin, in
    that picture's ink (or its pale tint, if the sprig is shared), and the microbes take over in
    turn: fork, curl, feather.
-6. In every winter, one crock is half frozen and nearly bare, one is beneath a drift, and a snug one
-   fills with lace. More earth or snow over a crock never makes it colder.
+6. In every winter, one crock is half frozen and nearly bare at any depths, one is beneath a drift,
+   and a snug one fills with lace. More earth or snow over a crock never makes it colder.
 7. The same seed, depths and rules always give the same print.
 8. A microbe gets one warning if its rule is too fine or no crock has any of its sprigs, and
    otherwise none. That goes for each side of a comparison, and for all five crocks of its winter,

@@ -63,7 +63,9 @@ its depth, with ice as far as the frost reaches. Plates, reports and warnings us
 
 Every winter has a half-frozen crock, so depths that leave none, such as `66,66,66,66,66`, are
 refused. It's enough to leave the `frozen` crock at 4 cm, or to raise another well into the frost.
-NOTES.md has the exact rule.
+NOTES.md has the exact rule. So to see the frozen crock buried deep, raise another lid:
+
+    tmp/main --crock frozen --against-depths 32,4,66,66,4 --out thawed.svg
 
 ## A close-up
 `--crock C` carves a plate of one crock's cabbage in place of the yard, over three times as wide and

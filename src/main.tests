@@ -521,6 +521,22 @@ test "the frozen crock may be buried below the frost, if another is raised into 
   })
 }
 
+test "README.md's way to see the frozen crock buried deep" with scenarios {
+  with_tool(() => {
+    expect run_command("--crock frozen --against-depths 32,4,66,66,4 --report") == CommandResult {
+      stdout: """
+        left: winter 1, crock 4: 5 degree-days, 5 forks, 0 curls, 0 feathers, 0 unspent
+        right: winter 1, crock 4: 224 degree-days, 50 forks, 75 curls, 99 feathers, 0 unspent
+        shared: 5 forks, 0 curls, 0 feathers
+        only left: 0 forks, 0 curls, 0 feathers
+        only right: 45 forks, 75 curls, 99 feathers
+        they part at degree-day 6
+
+        """,
+    }
+  })
+}
+
 test "the right's depths are judged in its own winter, even if they're the left's" with scenarios {
   with_tool(() => {
     expect run_command("--crock 1 --depths 32,66,66,4,49 --against-seed 2")
