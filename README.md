@@ -131,8 +131,8 @@ Proved of the veins, for any rules and any warmth:
   feather of a later one. That it has that microbe's shape is only tested.
 - Veins never cross: within a leaf, a twig's center line meets older ones only at the point that it
   grows from, and the twigs that one degree-day grew from that point all lie in one gap between the
-  older ones (src/joints.stet). The sum that puts three twigs in order around a point is only
-  tested, and so is that a degree-day buys no more than one sprig.
+  older ones (src/joints.stet). Finding the twigs at a point and putting them in order around it are
+  only tested, and so is that a degree-day buys no more than one sprig.
 - Veins never leave their leaf: each twig's center line is strictly inside it, and is joined to the
   leaf's base (src/staying_inside.stet).
 
