@@ -95,7 +95,7 @@ fn carve_leaf(edit block: Block, leaf: Leaf, warmth: Warmth, against: [Sprig]) {
 
 // `vein` is none for a piece of rib.
 fn vein_ink(vein: Sprig?, against: [Sprig]) -> Ink {
-  // Rule 10. A sprig is pale exactly when it's shared, and ribs stay black.
+  // Rule 9. A sprig is pale exactly when it's shared, and ribs stay black.
   claim (result is :pale_pine | :pale_persimmon | :pale_indigo)
     == (vein is some(sprig) and has_twin(sprig, against))
   claim (result == :soot) == (vein is none)

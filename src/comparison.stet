@@ -44,7 +44,7 @@ pub fn Comparison.parting_day(self) -> Warmth? {
   (@only_left + @only_right).map(sprig => sprig.day).min()
 }
 
-// Rule 11.
+// Rule 10.
 pub proof fn swapping_only_swaps(left: [Sprig], right: [Sprig]) {
   claim Comparison(left, right).only_left == Comparison(right, left).only_right
   claim Comparison(left, right).parting_day() == Comparison(right, left).parting_day()

@@ -32,7 +32,7 @@ pub proof fn riper_in_any_winter(
   equal_warmth_equal_veins(rules, less, one, other)
 }
 
-// Rule 5. Every twig is a rib, or was made by the microbe that had the brine on its degree-day.
+// Rule 4. Every twig is a rib, or was made by the microbe that had the brine on its degree-day.
 pub proof fn microbes_take_turns(rules: Rules, budget: Warmth) {
   claim if ripen(rules, budget) returns leaves {
     every leaf in leaves {

@@ -136,7 +136,7 @@ fn read_request(options: Options) -> Request {
   :pair(left, right)
 }
 
-// Every winter has a half-frozen crock (rule 6 in NOTES.md), so depths that leave none are refused.
+// Every winter has a half-frozen crock (rule 5 in NOTES.md), so depths that leave none are refused.
 fn Request.check_frost(self) {
   match self {
     :whole_yard(seed, depths, _) => check_frost(:left, seed, depths)
@@ -193,7 +193,7 @@ fn warnings_of(yard: Yard, side: Side) -> List<Text> {
 }
 
 fn warning_about(yard: Yard, microbe: Microbe) -> Text? {
-  // Rule 8.
+  // Rule 7.
   claim (result is not none)
     == (yard.rules.of(microbe).is_too_fine() or not yard.has_grown(microbe))
 

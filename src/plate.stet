@@ -62,7 +62,7 @@ fn framed(picture: Block, edition: Str, height: F64) -> Block {
 }
 
 fn carve_specimen(edit block: Block, cabbage: Cabbage, x: F64, against: [Sprig]) {
-  // Rule 9. What it's set against has no say in which veins are carved.
+  // Rule 8. What it's set against has no say in which veins are carved.
   claim before carve_cabbage(_, _, leaves, warmth, _, _) {
     leaves == cabbage.leaves and warmth == cabbage.warmth
   }

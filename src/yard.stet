@@ -31,7 +31,7 @@ pub fn Yard.new(seed: Int, take rules: Rules, depths: Depths = usual_depths) -> 
   Yard { seed, rules, depths, winter, warmths, warmest, leaves }
 }
 
-// Rule 12. A crock whose lid stays put keeps its warmth and its veins, wherever the others go.
+// Rule 11. A crock whose lid stays put keeps its warmth and its veins, wherever the others go.
 pub proof fn other_lids_change_nothing(
   seed: Int,
   rules: Rules,
@@ -53,7 +53,7 @@ pub proof fn other_lids_change_nothing(
   }
 }
 
-// Half of rule 13. A crock that's moved to where it's no colder keeps every twig that it had. That
+// Half of rule 12. A crock that's moved to where it's no colder keeps every twig that it had. That
 // it's no colder deeper down is only tested, since warmth is worked out in floating point.
 pub proof fn no_colder_keeps_its_twigs(
   seed: Int,

@@ -1,5 +1,5 @@
 #!/usr/bin/env python3
-"""Traces every printed twig to its cause: a degree-day, a bud and a picture in the margin (rule 5).
+"""Traces every printed twig to its cause: a degree-day, a bud and a picture in the margin (rule 4).
 
 Points are complex numbers here, so that one product turns and scales a picture.
 """

@@ -1,5 +1,5 @@
 #!/usr/bin/env python3
-"""Checks rules 3 and 4 on the veins as they're printed, at the full width of their ink."""
+"""Checks rule 3 on the veins as they're printed, at the full width of their ink."""
 import itertools
 import math
 import random

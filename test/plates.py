@@ -1,5 +1,5 @@
 #!/usr/bin/env python3
-"""Checks plates and reports against the yards that their cabbages come from (rules 9 to 11)."""
+"""Checks plates and reports against the yards that their cabbages come from (rules 8 to 10)."""
 import colorsys
 import random
 import re

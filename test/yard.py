@@ -1,5 +1,5 @@
 #!/usr/bin/env python3
-"""Checks that each winter's print shows the half-frozen crock, the drift and the lace (rule 6).
+"""Checks that each winter's print shows the half-frozen crock, the drift and the lace (rule 5).
 
 With chosen depths, each crock is whole, at its depth, above its tag, and iced to the frost line.
 """
@@ -124,7 +124,7 @@ assert {check(seed) for seed in [*range(30), HARDEST, -(2**63), 2**63 - 1]} == {
 
 assert [bool(crock.ice) for crock in bury(1, [4, 30, 66, 4, 66])] == [True, False, False, True, False]
 
-# Each lid goes down in turn, while one of the end crocks stays up in the frost (rules 12 and 13).
+# Each lid goes down in turn, while one of the end crocks stays up in the frost (rules 11 and 12).
 rng = random.Random(1)
 for moved, seed in enumerate([HARDEST, 1, 2, 1, 3]):
     depths = [rng.randint(4, 66) for _ in range(5)]
