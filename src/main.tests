@@ -43,6 +43,15 @@ test "a print that can't be saved is reported, with no warning beside it" with s
   })
 }
 
+test "so is a report that can't be saved" with scenarios {
+  with_tool(() => {
+    expect run_command("--report --out nowhere/report.txt") == CommandResult {
+      exit_code: 1,
+      stderr: "crocks: \"nowhere/report.txt\": no such file or folder\n",
+    }
+  })
+}
+
 // Its twigs almost touch, so its ink runs together at every size.
 const no_room = "F[F<[X+F]++]++++++++<F+++FFX"
 
@@ -163,6 +172,21 @@ test "a report gives a line for each crock, and can be saved" with scenarios {
   })
 }
 
+test "a negative seed is a winter like any other" with scenarios {
+  with_tool(() => {
+    expect run_command("--seed -7 --report") == CommandResult {
+      stdout: """
+        winter -7, crock 1: 42 degree-days, 42 forks, 0 curls, 0 feathers, 0 unspent
+        winter -7, crock 2: 317 degree-days, 50 forks, 75 curls, 192 feathers, 0 unspent
+        winter -7, crock 3: 273 degree-days, 50 forks, 75 curls, 148 feathers, 0 unspent
+        winter -7, crock 4: 4 degree-days, 4 forks, 0 curls, 0 feathers, 0 unspent
+        winter -7, crock 5: 110 degree-days, 50 forks, 60 curls, 0 feathers, 0 unspent
+
+        """,
+    }
+  })
+}
+
 test "--crock gives a report of just that crock, or a plate" with scenarios {
   with_tool(() => {
     expect run_command("--seed 5 --crock 5 --report") == CommandResult {
@@ -249,6 +273,23 @@ test "two rules that draw the same twigs in another order give the same veins" w
         left: winter 1, crock 1: 36 degree-days, 36 forks, 0 curls, 0 feathers, 0 unspent
         right: winter 1, crock 1: 36 degree-days, 36 forks, 0 curls, 0 feathers, 0 unspent
         shared: 36 forks, 0 curls, 0 feathers
+        only left: 0 forks, 0 curls, 0 feathers
+        only right: 0 forks, 0 curls, 0 feathers
+        the same veins
+
+        """,
+    }
+  })
+}
+
+test "a rule may begin with a dash, and its spaces change no vein" with scenarios {
+  with_tool(() => {
+    run = run_command("--crock 3 --curl=-F-FX '--against-curl=-F -F X' --report")
+    expect run == CommandResult {
+      stdout: """
+        left: winter 1, crock 3: 264 degree-days, 50 forks, 75 curls, 139 feathers, 0 unspent
+        right: winter 1, crock 3: 264 degree-days, 50 forks, 75 curls, 139 feathers, 0 unspent
+        shared: 50 forks, 75 curls, 139 feathers
         only left: 0 forks, 0 curls, 0 feathers
         only right: 0 forks, 0 curls, 0 feathers
         the same veins
@@ -489,6 +530,24 @@ test "a bad list comes after a bad crock and before a bad rule, the left's first
   })
 }
 
+test "a bad crock is named before the same side's bad list and bad rule" with scenarios {
+  with_tool(() => {
+    expect run_command("--fork FY --depths 4 --crock 01") == CommandResult {
+      exit_code: 2,
+      stderr: "crocks: --crock has to be 1 to 5, drift or frozen\n",
+    }
+  })
+}
+
+test "a bad fork is named before a bad curl, whatever the options' order" with scenarios {
+  with_tool(() => {
+    expect run_command("--curl F[F --fork [F]F --report") == CommandResult {
+      exit_code: 2,
+      stderr: "crocks: --fork: its twigs cross, or are too small to tell apart, so it could never grow\n",
+    }
+  })
+}
+
 test "the help shows both options for depths" with scenarios {
   with_tool(() => {
     help = run_command("--help").stdout
@@ -521,6 +580,17 @@ test "the frozen crock may be buried below the frost, if another is raised into 
   })
 }
 
+test "in winter 1, crock 1 is half frozen at 17 cm, and not at 18" with scenarios {
+  with_tool(() => {
+    expect run_command("--depths 17,4,66,66,66 --crock 1 --report") == CommandResult {
+      stdout: "winter 1, crock 1: 13 degree-days, 13 forks, 0 curls, 0 feathers, 0 unspent\n",
+    }
+
+    expect run_command("--depths 18,4,66,66,66 --crock 1 --report")
+      == out_of_the_frost("--depths", 1, 4)
+  })
+}
+
 test "README.md's way to see the frozen crock buried deep" with scenarios {
   with_tool(() => {
     expect run_command("--crock frozen --against-depths 32,4,66,66,4 --report") == CommandResult {
@@ -539,7 +609,7 @@ test "README.md's way to see the frozen crock buried deep" with scenarios {
 
 test "the right's depths are judged in its own winter, even if they're the left's" with scenarios {
   with_tool(() => {
-    expect run_command("--crock 1 --depths 32,66,66,4,49 --against-seed 2")
+    expect run_command("--crock 1 --depths 32,66,66,4,49 --against-seed 2 {each("", "--report")}")
       == out_of_the_frost("--against-depths", 2, 2)
   })
 }
