@@ -106,8 +106,8 @@ fn vein_ink(vein: Sprig?, against: [Sprig]) -> Ink {
 
 // A browser shows the title when the pointer rests on the sprig.
 fn sprig_mark(sprig: [Twig], ink: Ink) -> Html {
-  Twig { width, cause, ripeness, .. } = sprig[0]
-  title = cause.map(microbe => "{microbe.name}, degree-day {ripeness}") else "rib"
+  Twig { width, cause, degree_day, .. } = sprig[0]
+  title = cause.map(microbe => "{microbe.name}, degree-day {degree_day}") else "rib"
   data = sprig
     .map(twig => "M{twig.line.root.x} {twig.line.root.y} {twig.line.tip.x} {twig.line.tip.y}")
     .join("")

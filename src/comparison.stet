@@ -34,23 +34,23 @@ pub fn Comparison.new(left: [Sprig], right: [Sprig]) -> Comparison {
 }
 
 // The earliest degree-day that bought an unshared sprig on either side.
-pub fn Comparison.parting_day(self) -> Warmth? {
+pub fn Comparison.parting_degree_day(self) -> Warmth? {
   claim (result is none) == (@only_left.is_empty() and @only_right.is_empty())
-  claim if result is some(day) {
-    (any sprig in @only_left + @only_right { sprig.day == day })
-      and every sprig in @only_left + @only_right { day <= sprig.day }
+  claim if result is some(degree_day) {
+    (any sprig in @only_left + @only_right { sprig.degree_day == degree_day })
+      and every sprig in @only_left + @only_right { degree_day <= sprig.degree_day }
   }
 
-  (@only_left + @only_right).map(sprig => sprig.day).min()
+  (@only_left + @only_right).map(sprig => sprig.degree_day).min()
 }
 
 // Rule 10.
 pub proof fn swapping_only_swaps(left: [Sprig], right: [Sprig]) {
   claim Comparison(left, right).only_left == Comparison(right, left).only_right
-  claim Comparison(left, right).parting_day() == Comparison(right, left).parting_day()
+  claim Comparison(left, right).parting_degree_day() == Comparison(right, left).parting_degree_day()
 }
 
 // A cabbage is never said to differ from itself.
 pub proof fn never_parts_from_itself(sprigs: [Sprig]) {
-  claim Comparison(sprigs, sprigs).parting_day() is none
+  claim Comparison(sprigs, sprigs).parting_degree_day() is none
 }

@@ -3,10 +3,10 @@ import ./leaves { Twig }
 import ./segments { Point, Segment }
 
 // A sprig with a twig from the origin to each of these places.
-fn fan(microbe: Microbe, day: Warmth, tips: [Int], width: Int = 30) -> Sprig {
+fn fan(microbe: Microbe, degree_day: Warmth, tips: [Int], width: Int = 30) -> Sprig {
   twigs = tips.map(x => {
     line = Segment { root: Point { x: 0, y: 0 }, tip: Point { x, y: 100 } }
-    Twig { line, width, cause: microbe, ripeness: day }
+    Twig { line, width, cause: microbe, degree_day }
   })
 
   Sprig.of(twigs) else panic("it has a microbe")
@@ -28,7 +28,7 @@ test "the microbe matters, and so does every twig" {
 test "two cabbages part at the earliest unshared sprig, whichever side has it" {
   left = [fan(:fork, 7, [2]), fan(:fork, 1, [1])]
   right = [fan(:fork, 9, [3]), fan(:fork, 2, [1]), fan(:fork, 4, [4])]
-  expect Comparison(left, right).parting_day() == 4
-  expect Comparison(right, left).parting_day() == 4
-  expect Comparison(left, left.reversed()).parting_day() is none
+  expect Comparison(left, right).parting_degree_day() == 4
+  expect Comparison(right, left).parting_degree_day() == 4
+  expect Comparison(left, left.reversed()).parting_degree_day() is none
 }

@@ -1,5 +1,5 @@
-// How a cabbage ripens. It's grown once, for the warmest crock, and each twig records the warmth
-// that bought it. Any other crock's cabbage is that history up to the crock's own warmth.
+// How a cabbage ripens. It's grown once, for the warmest crock, and each twig records the
+// degree-day that bought it. Any other crock's cabbage is that history up to its own warmth.
 import ./grammar { Microbe, Pose, Rule, Rules }
 import ./head { Bud, Head, grid_scale }
 import ./leaves { Leaf, Twig, Warmth }
@@ -19,9 +19,9 @@ pub table takes_over_after(microbe: Microbe) -> Warmth {
 }
 
 // The microbe that makes the rewrite which this degree-day buys.
-fn microbe_at(warmth: Warmth) -> Microbe {
-  if warmth > takes_over_after(:feather) { return :feather }
-  if warmth > takes_over_after(:curl) { :curl } else { :fork }
+fn microbe_at(degree_day: Warmth) -> Microbe {
+  if degree_day > takes_over_after(:feather) { return :feather }
+  if degree_day > takes_over_after(:curl) { :curl } else { :fork }
 }
 
 // The reach of a microbe's first sprigs and of its last, in the print's units.
@@ -34,12 +34,12 @@ table reaches(microbe: Microbe) -> (F64, F64) {
 const shrink_per_round = 0.88
 const leans = [0.0, 15.0, -15.0, 30.0, -30.0]  // In degrees, to find room.
 
-// A cabbage after `day` degree-days. It isn't told how many more there will be, so that can't steer
-// it, and equal warmth grows the same veins in any winter.
+// A cabbage that has spent its warmth up to `degree_day`. It isn't told how much more there will
+// be, so that can't steer it, and equal warmth grows the same veins in any winter.
 type Growth {
   leaves: List<Leaf>,
   rooms: List<Room>,  // One for each leaf.
-  day: Warmth = 0,
+  degree_day: Warmth = 0,
   round: Round,
   snags: Snags = Snags.new(),
 }
@@ -74,9 +74,9 @@ fn Round.next_bud(edit self, microbe: Microbe) -> Bud? {
 }
 
 fn Growth.new() -> Growth {
-  claim result.day == 0
+  claim result.degree_day == 0
   claim every leaf in result.leaves {
-    every twig in leaf.twigs { twig.ripeness == 0 and twig.cause is none }
+    every twig in leaf.twigs { twig.degree_day == 0 and twig.cause is none }
   }
 
   Head { leaves, buds } = Head.new()
@@ -90,23 +90,23 @@ pub fn ripen(rules: Rules, budget: Warmth) -> List<Leaf> {
   claim growth_after(rules, budget) is some(growth) and result == growth.leaves
 
   var growth = Growth.new()
-  for day in 0..budget {
-    invariant growth_after(rules, day) is some(expected) and identical(growth, expected)
+  for spent in 0..budget {
+    invariant growth_after(rules, spent) is some(expected) and identical(growth, expected)
 
-    growth.pass_day(rules)
+    growth.spend_degree_day(rules)
   }
 
   growth.leaves
 }
 
 // Spends one more degree-day, on the first bud that has room for the ruling microbe's sprig.
-fn Growth.pass_day(edit self, rules: Rules) {
-  claim @day == old @day + 1
-  claim only_gains(old @leaves, @leaves, @day, microbe_at(@day))
+fn Growth.spend_degree_day(edit self, rules: Rules) {
+  claim @degree_day == old @degree_day + 1
+  claim only_gains(old @leaves, @leaves, @degree_day, microbe_at(@degree_day))
 
-  microbe = microbe_at(@day + 1)
-  if microbe != microbe_at(@day) { @round.restart(reaches(microbe).0) }
-  @day += 1
+  microbe = microbe_at(@degree_day + 1)
+  if microbe != microbe_at(@degree_day) { @round.restart(reaches(microbe).0) }
+  @degree_day += 1
   while @round.next_bud(microbe) is some(bud) {
     if @rewrite(bud, microbe, rules.of(microbe), @round.reach * grid_scale) is some(buds) {
       @round.fresh.append(buds)
@@ -121,7 +121,7 @@ fn Growth.pass_day(edit self, rules: Rules) {
 // Grows a whole sprig from the bud and returns its buds. Returns none if there's no room, or if a
 // twig is too short to carve at this reach.
 fn Growth.rewrite(edit self, bud: Bud, microbe: Microbe, rule: Rule, reach: F64) -> List<Bud>? {
-  claim @day == old @day and only_gains(old @leaves, @leaves, @day, microbe)
+  claim @degree_day == old @degree_day and only_gains(old @leaves, @leaves, @degree_day, microbe)
   claim if result is none { @leaves == old @leaves }
 
   width = (24.0 + reach / 34.0).round().to_int() else panic("a reach is finite")
@@ -138,7 +138,8 @@ fn Growth.rewrite(edit self, bud: Bud, microbe: Microbe, rule: Rule, reach: F64)
 
       // A sprig whose ink would run together is tried again with a finer line.
       for inked in [width, width / 2] {
-        sprig = lines.map(line => Twig { line, width: inked, cause: microbe, ripeness: @day })
+        sprig =
+          lines.map(line => Twig { line, width: inked, cause: microbe, degree_day: @degree_day })
         if @snags.keep_out(@leaves[bud.leaf], sprig) { continue }
         if @leaves[bud.leaf].add(sprig) {
           @rooms[bud.leaf].fill(sprig)

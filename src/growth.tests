@@ -31,8 +31,8 @@ fn is_copy_of(rule: Rule, sprig: [Twig]) -> Bool {
 
 // Each degree-day buys at most one sprig, which is a whole copy of the ruling microbe's picture.
 fn expect_traceable(rules: Rules, budget: Warmth = plenty) {
-  for ripeness, sprig in twigs_of(ripen(rules, budget)).group_by(twig => twig.ripeness) {
-    cause: Microbe? = match ripeness {
+  for degree_day, sprig in twigs_of(ripen(rules, budget)).group_by(twig => twig.degree_day) {
+    cause: Microbe? = match degree_day {
       0 => none
       1..=50 => :fork
       51..=125 => :curl
@@ -51,10 +51,10 @@ test "so can the twigs of odd rules" {
 }
 
 test "with the usual rules, every degree-day buys a rewrite until the cabbage is lace" {
-  days =
-    Set.of(twigs_of(ripen(Rules.usual(), plenty)).map(twig => Int(twig.ripeness))).keys().sorted()
-  expect days.size > 330
-  expect days == List.filled_by(days.size, day => Int(day))
+  bought =
+    Set.of(twigs_of(ripen(Rules.usual(), plenty)).map(twig => Int(twig.degree_day))).keys().sorted()
+  expect bought.size > 330
+  expect bought == List.filled_by(bought.size, at => Int(at))
 }
 
 test "changing a later microbe's rule leaves the earlier growth alone" {
@@ -67,7 +67,7 @@ test "changing a later microbe's rule leaves the earlier growth alone" {
 
 test "a rule of many short twigs still gets clear of its parent" {
   rules = all_three(each("F".repeat(20), "FF+".repeat(6) + "FX", "F[++F][--F]".repeat(12)))
-  expect twigs_of(ripen(rules, plenty)).any(twig => twig.ripeness == 50)
+  expect twigs_of(ripen(rules, plenty)).any(twig => twig.degree_day == 50)
 }
 
 test "stopping early grows just the start of the same history" {
@@ -101,7 +101,7 @@ test "any short rule is either tangled or traceable" (pieces: [Piece; 6]) {
 test "each leaf's room keeps up with the veins that grow in it" {
   var growth = Growth.new()
   rules = Rules.usual()
-  for _ in 0..140 { growth.pass_day(rules) }
+  for _ in 0..140 { growth.spend_degree_day(rules) }
   expect growth.rooms == growth.leaves.map(leaf => Room.of(leaf))
 }
 
@@ -126,17 +126,17 @@ fn ripen_plainly(rules: Rules, budget: Warmth) -> List<Leaf> {
     (:curl, 51, 125),
     (Microbe.feather, 126, budget),
   ] {
-    var day = first, sizes = sizes_of(microbe), step = 0
-    while day <= min(last, budget) {
+    var degree_day = first, sizes = sizes_of(microbe), step = 0
+    while degree_day <= min(last, budget) {
       reach = sizes[min(step, sizes.size - 1)] * grid_scale
-      day_before = day
+      round_start = degree_day
       var unused = List<Bud>(), young = List<Bud>()
       for bud in buds {
-        growth.day = day
-        if day <= min(last, budget)
+        growth.degree_day = degree_day
+        if degree_day <= min(last, budget)
             and growth.rewrite(bud, microbe, rules.of(microbe), reach) is some(grown) {
           young.append(grown)
-          day += 1
+          degree_day += 1
         } else {
           unused.push(bud)
         }
@@ -144,7 +144,7 @@ fn ripen_plainly(rules: Rules, budget: Warmth) -> List<Leaf> {
 
       buds = unused + young
       step += 1
-      if step >= sizes.size and day == day_before { break }
+      if step >= sizes.size and degree_day == round_start { break }
     }
   }
 
@@ -166,7 +166,7 @@ fn example_rules() -> Rules {
 
 test "README.md's example buys 149 feathers in winter 1's snug crock" {
   feathers = twigs_of(ripen(example_rules(), 380)).filter(twig => twig.cause == :feather)
-  expect Set.of(feathers.map(twig => twig.ripeness)).size == 149
+  expect Set.of(feathers.map(twig => twig.degree_day)).size == 149
 }
 
 test "a microbe offers its sprig to every bud, oldest first, until even its smallest has no room" {

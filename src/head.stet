@@ -65,11 +65,11 @@ fn rib_joint(leaf: Size, joint: Int) -> Point {
 }
 
 fn ribbed_leaf(index: Size) -> Leaf {
-  claim every twig in result.twigs { twig.ripeness == 0 and twig.cause is none }
+  claim every twig in result.twigs { twig.degree_day == 0 and twig.cause is none }
 
   rib = List.filled_by(rib_joints, joint => {
     line = Segment { root: rib_joint(index, joint), tip: rib_joint(index, joint + 1) }
-    Twig { line, width: 240 - 10 * joint, cause: none, ripeness: 0 }
+    Twig { line, width: 240 - 10 * joint, cause: none, degree_day: 0 }
   })
 
   var leaf = Leaf.new(outline(index), rib_joint(index, 0)) else panic("a rib starts in its leaf")
@@ -80,7 +80,7 @@ fn ribbed_leaf(index: Size) -> Leaf {
 // The head with its bare ribs. Each has a bud at its tip, and a pair at every joint below that.
 pub fn Head.new() -> Head {
   claim every leaf in result.leaves {
-    every twig in leaf.twigs { twig.ripeness == 0 and twig.cause is none }
+    every twig in leaf.twigs { twig.degree_day == 0 and twig.cause is none }
   }
 
   leaves = List.filled_by(seams.size - 1, index => ribbed_leaf(index))

@@ -36,7 +36,7 @@ pub proof fn riper_in_any_winter(
 pub proof fn microbes_take_turns(rules: Rules, budget: Warmth) {
   claim if ripen(rules, budget) returns leaves {
     every leaf in leaves {
-      every twig in leaf.twigs { twig.ripeness <= budget and is_in_turn(twig) }
+      every twig in leaf.twigs { twig.degree_day <= budget and is_in_turn(twig) }
     }
   }
 
@@ -45,54 +45,54 @@ pub proof fn microbes_take_turns(rules: Rules, budget: Warmth) {
 
 spec fn is_in_turn(twig: Twig) -> Bool {
   match twig.cause {
-    none => twig.ripeness == 0
-    some(:fork) => 1 <= twig.ripeness <= 50
-    some(:curl) => 51 <= twig.ripeness <= 125
-    some(:feather) => 126 <= twig.ripeness
+    none => twig.degree_day == 0
+    some(:fork) => 1 <= twig.degree_day <= 50
+    some(:curl) => 51 <= twig.degree_day <= 125
+    some(:feather) => 126 <= twig.degree_day
   }
 }
 
-// The growth after this many degree-days, or none if it would never get there.
-spec fn growth_after(rules: Rules, days: Int) -> Growth? {
-  decreases days
+// The growth once it has spent this warmth, or none if it would never get there.
+spec fn growth_after(rules: Rules, warmth: Int) -> Growth? {
+  decreases warmth
 
-  if days <= 0 { first_day() } else { next_day(try growth_after(rules, days - 1), rules) }
+  if warmth <= 0 { at_start() } else { one_riper(try growth_after(rules, warmth - 1), rules) }
 }
 
-fn first_day() -> Growth? { Growth.new() }
+fn at_start() -> Growth? { Growth.new() }
 
-fn next_day(take growth: Growth, rules: Rules) -> Growth? {
-  growth.pass_day(rules)
+fn one_riper(take growth: Growth, rules: Rules) -> Growth? {
+  growth.spend_degree_day(rules)
   growth
 }
 
-// Whether the leaves keep all that they had, and anything new was made on this day by this microbe.
-spec fn only_gains(before: [Leaf], after: [Leaf], day: Int, microbe: Microbe) -> Bool {
+// Whether the leaves keep all that they had, and anything new is of this degree-day and microbe.
+spec fn only_gains(before: [Leaf], after: [Leaf], degree_day: Int, microbe: Microbe) -> Bool {
   after.size == before.size and every i, leaf in after {
     before[i].twigs.is_prefix_of(leaf.twigs) and every at in before[i].twigs.size..leaf.twigs.size {
-      leaf.twigs[at].ripeness == day and leaf.twigs[at].cause == microbe
+      leaf.twigs[at].degree_day == degree_day and leaf.twigs[at].cause == microbe
     }
   }
 }
 
 spec fn paid_for(twigs: [Twig], warmth: Int) -> [Twig] {
-  twigs.filter(twig => twig.ripeness <= warmth)
+  twigs.filter(twig => twig.degree_day <= warmth)
 }
 
-proof fn counts_days(rules: Rules, days: Warmth) {
-  decreases days
-  claim if growth_after(rules, days) is some(growth) { growth.day == days }
+proof fn counts_degree_days(rules: Rules, warmth: Warmth) {
+  decreases warmth
+  claim if growth_after(rules, warmth) is some(growth) { growth.degree_day == warmth }
 
-  if days > 0 { counts_days(rules, days - 1) }
+  if warmth > 0 { counts_degree_days(rules, warmth - 1) }
 }
 
 proof fn later_twigs_are_hidden(before: [Twig], after: [Twig], warmth: Int) {
   require before.is_prefix_of(after)
-  require every at in before.size..after.size { after[at].ripeness > warmth }
+  require every at in before.size..after.size { after[at].degree_day > warmth }
   claim paid_for(after, warmth) == paid_for(before, warmth)
 }
 
-// Later days add nothing that shows at an earlier warmth, and take nothing away.
+// Later degree-days add nothing that shows at an earlier warmth, and take nothing away.
 proof fn past_is_kept(rules: Rules, less: Warmth, more: Warmth) {
   require less <= more
   decreases more
@@ -106,31 +106,31 @@ proof fn past_is_kept(rules: Rules, less: Warmth, more: Warmth) {
 
   if less < more
       and growth_after(rules, more) is some(later)
-      and growth_after(rules, more - 1) is some(eve) {
+      and growth_after(rules, more - 1) is some(previous) {
     past_is_kept(rules, less, more - 1)
-    counts_days(rules, more)
-    prove only_gains(eve.leaves, later.leaves, more, microbe_at(more))
+    counts_degree_days(rules, more)
+    prove only_gains(previous.leaves, later.leaves, more, microbe_at(more))
     prove every i, leaf in later.leaves {
-      paid_for(leaf.twigs, less) == paid_for(eve.leaves[i].twigs, less)
+      paid_for(leaf.twigs, less) == paid_for(previous.leaves[i].twigs, less)
     } by {
-      later_twigs_are_hidden(eve.leaves[i].twigs, leaf.twigs, less)
+      later_twigs_are_hidden(previous.leaves[i].twigs, leaf.twigs, less)
     }
   }
 }
 
-proof fn stays_in_turn(rules: Rules, days: Warmth) {
-  decreases days
-  claim if growth_after(rules, days) is some(growth) {
+proof fn stays_in_turn(rules: Rules, warmth: Warmth) {
+  decreases warmth
+  claim if growth_after(rules, warmth) is some(growth) {
     every leaf in growth.leaves {
-      every twig in leaf.twigs { twig.ripeness <= days and is_in_turn(twig) }
+      every twig in leaf.twigs { twig.degree_day <= warmth and is_in_turn(twig) }
     }
   }
 
-  if days > 0
-      and growth_after(rules, days) is some(later)
-      and growth_after(rules, days - 1) is some(eve) {
-    stays_in_turn(rules, days - 1)
-    counts_days(rules, days)
-    prove only_gains(eve.leaves, later.leaves, days, microbe_at(days))
+  if warmth > 0
+      and growth_after(rules, warmth) is some(later)
+      and growth_after(rules, warmth - 1) is some(previous) {
+    stays_in_turn(rules, warmth - 1)
+    counts_degree_days(rules, warmth)
+    prove only_gains(previous.leaves, later.leaves, warmth, microbe_at(warmth))
   }
 }

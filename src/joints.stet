@@ -28,7 +28,7 @@ pub fn straddles(twig: Twig, older: [Twig]) -> Bool {
 
 // Whether the two begin at one joint of one sprig. A sprig is all that one degree-day bought.
 fn are_arms(one: Twig, other: Twig) -> Bool {
-  one.line.root == other.line.root and one.ripeness == other.ripeness
+  one.line.root == other.line.root and one.degree_day == other.degree_day
 }
 
 // Whether the vein isn't of these two arms' sprig, and you'd step over it if you went
@@ -36,7 +36,7 @@ fn are_arms(one: Twig, other: Twig) -> Bool {
 fn is_in_arc(vein: Twig, from: Twig, to: Twig) -> Bool {
   joint = from.line.root
   Segment { root, tip } = vein.line
-  if vein.ripeness == from.ripeness or (root != joint and tip != joint) { return false }
+  if vein.degree_day == from.degree_day or (root != joint and tip != joint) { return false }
   spoke = Segment { root: joint, tip: if root == joint { tip } else { root } }
 
   // If they're in this order, the three angles make one circle, so at most one is half a circle or

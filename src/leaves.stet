@@ -11,8 +11,8 @@ pub type Warmth = Int where it >= 0
 pub data Twig {
   line: Segment,
   width: Int,
-  cause: Microbe?,   // A rib has none.
-  ripeness: Warmth,  // The least warmth at which a cabbage has this twig.
+  cause: Microbe?,     // A rib has none.
+  degree_day: Warmth,  // The one that bought it, or 0 for a rib. A colder cabbage lacks this twig.
 }
 
 // `twigs` has all that the leaf grows in the warmest crock, oldest first. The first grows from
@@ -53,7 +53,7 @@ pub fn Leaf.new(take outline: List<Segment>, base: Point) -> Leaf? {
 }
 
 fn bears(parent: Twig, child: Twig) -> Bool {
-  parent.line.tip == child.line.root and parent.ripeness <= child.ripeness
+  parent.line.tip == child.line.root and parent.degree_day <= child.degree_day
 }
 
 // Whether the twig may grow in this leaf, if these are its veins.
@@ -98,10 +98,10 @@ pub fn Leaf.add(edit self, sprig: [Twig]) -> Bool {
 
 // The veins of this leaf in a crock that got `warmth`.
 pub fn Leaf.veins(self, warmth: Warmth) -> List<Twig> {
-  claim every twig in @twigs { result.has(twig) == (twig.ripeness <= warmth) }
+  claim every twig in @twigs { result.has(twig) == (twig.degree_day <= warmth) }
   claim every twig in result { @twigs.has(twig) }
 
-  @twigs.filter(twig => twig.ripeness <= warmth)
+  @twigs.filter(twig => twig.degree_day <= warmth)
 }
 
 pub proof fn riper_has_every_branch(leaf: Leaf, less: Warmth, more: Warmth) {

@@ -1,8 +1,8 @@
 import ./plane { direction }
 
-fn twig(x1: i16, y1: i16, x2: i16, y2: i16, ripeness: Warmth = 0) -> Twig {
+fn twig(x1: i16, y1: i16, x2: i16, y2: i16, degree_day: Warmth = 0) -> Twig {
   line = Segment { root: Point { x: x1, y: y1 }, tip: Point { x: x2, y: y2 } }
-  Twig { line, width: 1, cause: none, ripeness }
+  Twig { line, width: 1, cause: none, degree_day }
 }
 
 fn square() -> List<Segment> {
@@ -47,11 +47,11 @@ test "one bad twig keeps out its whole sprig" {
 // One of 24 ways out of the rib's tip, counterclockwise from the rib itself, which is 0.
 type Bearing = Int where 1 <= it < 24
 
-fn arms(bearings: [Bearing], ripeness: Warmth) -> List<Twig> {
+fn arms(bearings: [Bearing], degree_day: Warmth) -> List<Twig> {
   tip = Point { x: 50, y: 50 }
   bearings.map(bearing => {
     end = Point.nearest(tip.vec() + direction(15.0 * F64(bearing) - 90.0).scale(40.0))
-    Twig { line: Segment { root: tip, tip: end }, width: 1, cause: :fork, ripeness }
+    Twig { line: Segment { root: tip, tip: end }, width: 1, cause: :fork, degree_day }
   })
 }
 
@@ -59,10 +59,10 @@ test "a sprig grows from a joint just when all its arms lie in one gap there" (
   sprigs: [([Bearing; 3], u8); 6],
 ) {
   var leaf = square_leaf(), taken = List<Bearing>()
-  for day, (drawn, size) in sprigs {
+  for turn, (drawn, size) in sprigs {
     bearings = Set.of(drawn[..=size % 3]).keys().filter(bearing => not taken.has(bearing))
     gaps = Set.of(bearings.map(bearing => taken.count(older => older < bearing)))
-    expect leaf.add(arms(bearings, day + 1)) == (gaps.size <= 1)
+    expect leaf.add(arms(bearings, turn + 1)) == (gaps.size <= 1)
     if gaps.size <= 1 { taken.append(bearings) }
   }
 }

@@ -20,7 +20,7 @@ const picture_size = 184.0
 // How many times this microbe has rewritten a bud in a crock of this warmth.
 fn rewrite_count(leaves: [Leaf], microbe: Microbe, warmth: Warmth) -> Int {
   twigs = leaves.flat_map(leaf => leaf.veins(warmth)).filter(twig => twig.cause == microbe)
-  Set.of(twigs.map(twig => twig.ripeness)).size
+  Set.of(twigs.map(twig => twig.degree_day)).size
 }
 
 // A tag with a crock's warmth, and the rewrites that it bought.

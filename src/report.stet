@@ -30,8 +30,8 @@ pub fn of_pair(left: Cabbage, right: Cabbage) -> Text {
 }
 
 pub fn verdict(comparison: Comparison) -> Text {
-  day = comparison.parting_day() else return "the same veins"
-  "they part at degree-day {day}"
+  degree_day = comparison.parting_degree_day() else return "the same veins"
+  "they part at degree-day {degree_day}"
 }
 
 fn tally(sprigs: [Sprig]) -> Text {

@@ -3,19 +3,19 @@ import ./grammar { Microbe }
 import ./leaves { Leaf, Twig, Warmth }
 import ./segments { Segment }
 
-// `day` is the degree-day that bought it.
-pub data Sprig { microbe: Microbe, day: Warmth, lines: Set<Segment> }
+// All that one degree-day bought.
+pub data Sprig { microbe: Microbe, degree_day: Warmth, lines: Set<Segment> }
 
 // A leaf's veins in a crock of this warmth, newest first. Each list is a sprig or a piece of rib.
 pub fn strokes(leaf: Leaf, warmth: Warmth) -> List<List<Twig>> {
   veins = leaf.veins(warmth).reversed()
-  veins.chunks_by(twig => (twig.ripeness, twig.width)).map(twigs => copy twigs)
+  veins.chunks_by(twig => (twig.degree_day, twig.width)).map(twigs => copy twigs)
 }
 
 // Returns none for a piece of rib.
 pub fn Sprig.of(stroke: [Twig]) -> Sprig? {
-  Twig { cause, ripeness, .. } = stroke[0]
-  Sprig { microbe: try cause, day: ripeness, lines: Set.of(stroke.map(twig => twig.line)) }
+  Twig { cause, degree_day, .. } = stroke[0]
+  Sprig { microbe: try cause, degree_day, lines: Set.of(stroke.map(twig => twig.line)) }
 }
 
 pub fn sprigs_in(leaves: [Leaf], warmth: Warmth) -> List<Sprig> {

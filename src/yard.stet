@@ -90,7 +90,7 @@ pub proof fn no_colder_keeps_its_twigs(
 pub fn Yard.has_grown(self, microbe: Microbe) -> Bool {
   claim result == any warmth in @warmths {
     any leaf in @leaves {
-      any twig in leaf.twigs { twig.ripeness <= warmth and twig.cause == microbe }
+      any twig in leaf.twigs { twig.degree_day <= warmth and twig.cause == microbe }
     }
   }
 
