@@ -87,7 +87,7 @@ fn carve_leaf(edit block: Block, leaf: Leaf, warmth: Warmth, against: [Sprig]) {
 
   // Older veins are printed last, so that each sprig tucks under its parent.
   for stroke in strokes(leaf, warmth) {
-    block.add(sprig_mark(stroke, vein_ink(Sprig.of(stroke), against)))
+    block.add(stroke_mark(stroke, vein_ink(Sprig.of(stroke), against)))
   }
 
   block.add("</g>\n")
@@ -104,11 +104,11 @@ fn vein_ink(vein: Sprig?, against: [Sprig]) -> Ink {
   if is_shared(sprig, against) { tint_of(sprig.microbe) } else { ink_of(sprig.microbe) }
 }
 
-// A browser shows the title when the pointer rests on the sprig.
-fn sprig_mark(sprig: [Twig], ink: Ink) -> Html {
-  Twig { width, cause, degree_day, .. } = sprig[0]
+// A browser shows the title when the pointer rests on the stroke.
+fn stroke_mark(stroke: [Twig], ink: Ink) -> Html {
+  Twig { width, cause, degree_day, .. } = stroke[0]
   title = cause.map(microbe => "{microbe.name}, degree-day {degree_day}") else "rib"
-  data = sprig
+  data = stroke
     .map(twig => "M{twig.line.root.x} {twig.line.root.y} {twig.line.tip.x} {twig.line.tip.y}")
     .join("")
   "<path stroke=\"{ink.color}\" stroke-width=\"{width}\" d=\"{data}\"><title>{title}</title></path>\n"

@@ -129,15 +129,15 @@ pub fn Pose.orient(self, v: Vec) -> Vec {
   xy(v.x, if @is_mirrored { -v.y } else { v.y }).rotate(@reach)
 }
 
-// The rule's twigs, with each joint rounded to the grid once, so that twigs meet exactly.
-pub fn Rule.sprig(self, pose: Pose) -> List<Segment> {
-  var twigs = List<Segment>()
+// Where the rule's twigs would lie. Each joint is rounded to the grid once, so they meet exactly.
+pub fn Rule.lines_at(self, pose: Pose) -> List<Segment> {
+  var lines = List<Segment>()
   for step in @steps {
-    root = if step.from == 0 { pose.root } else { twigs[step.from - 1].tip }
-    twigs.push(Segment { root, tip: Point.nearest(pose.root.vec() + pose.orient(step.to)) })
+    root = if step.from == 0 { pose.root } else { lines[step.from - 1].tip }
+    lines.push(Segment { root, tip: Point.nearest(pose.root.vec() + pose.orient(step.to)) })
   }
 
-  twigs
+  lines
 }
 
 // A rule is tried out far larger than it will ever grow.
@@ -150,9 +150,9 @@ const touching = 2.0 / trial_reach
 // Whether two twigs meet anywhere but at a joint that they share.
 fn Rule.is_tangled(self) -> Bool {
   joints = @joints()
-  twigs = @sprig(Pose { root: Point { x: 0, y: 0 }, reach: xy(trial_reach, 0.0) })
+  lines = @lines_at(Pose { root: Point { x: 0, y: 0 }, reach: xy(trial_reach, 0.0) })
   for index, step in @steps {
-    if twigs[..index].any(earlier => runs_into(twigs[index], earlier)) { return true }
+    if lines[..index].any(earlier => runs_into(lines[index], earlier)) { return true }
     for at, joint in joints {
       if at == step.from or at == index + 1 { continue }
       if distance_to_line(joint, joints[step.from], step.to) < touching { return true }

@@ -1,7 +1,7 @@
 // The twigs as (root x, root y, tip x, tip y), for a sprig that grows 1,000 up from (5, 0).
 fn grown(text: Str, is_mirrored: Bool = false) -> List<(Int, Int, Int, Int)> {
   pose = Pose { root: Point { x: 5, y: 0 }, reach: xy(0.0, 1000.0), is_mirrored }
-  Rule.parse(text).sprig(pose).map(twig => {
+  Rule.parse(text).lines_at(pose).map(twig => {
     (Int(twig.root.x), Int(twig.root.y), Int(twig.tip.x), Int(twig.tip.y))
   })
 }

@@ -133,20 +133,20 @@ fn Growth.rewrite(edit self, bud: Bud, microbe: Microbe, rule: Rule, reach: F64)
         is_mirrored,
       }
 
-      lines = rule.sprig(pose)
+      lines = rule.lines_at(pose)
       if not @rooms[bud.leaf].fits(lines, width, bud.at) { continue }
 
       // A sprig whose ink would run together is tried again with a finer line.
       for inked in [width, width / 2] {
-        sprig =
+        twigs =
           lines.map(line => Twig { line, width: inked, cause: microbe, degree_day: @degree_day })
-        if @snags.keep_out(@leaves[bud.leaf], sprig) { continue }
-        if @leaves[bud.leaf].add(sprig) {
-          @rooms[bud.leaf].fill(sprig)
+        if @snags.keep_out(@leaves[bud.leaf], twigs) { continue }
+        if @leaves[bud.leaf].add(twigs) {
+          @rooms[bud.leaf].fill(twigs)
           return buds_of(rule, pose, lines, bud.leaf)
         }
 
-        @snags.note(@leaves[bud.leaf], sprig)
+        @snags.note(@leaves[bud.leaf], twigs)
       }
     }
   }

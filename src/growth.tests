@@ -11,15 +11,15 @@ fn all_three(text: Str) -> Rules {
 
 // Whether the twigs are the rule's picture, moved, turned, scaled and perhaps mirrored. The twig
 // that ends furthest out says how, and the rest have to agree to within the grid's rounding.
-fn is_copy_of(rule: Rule, sprig: [Twig]) -> Bool {
-  if sprig.size != rule.steps.size { return false }
-  root = sprig[0].line.root.vec()
+fn is_copy_of(rule: Rule, twigs: [Twig]) -> Bool {
+  if twigs.size != rule.steps.size { return false }
+  root = twigs[0].line.root.vec()
   far = rule.steps.find_max_by(step => step.to.length()) else panic("a rule has a twig")
   [1.0, -1.0].any(side => {
     joints = [xy(0.0, 0.0)] + rule.steps.map(step => xy(step.to.x, side * step.to.y))
-    turn = (sprig[far].line.tip.vec() - root).rotate(xy(joints[far + 1].x, -joints[far + 1].y))
+    turn = (twigs[far].line.tip.vec() - root).rotate(xy(joints[far + 1].x, -joints[far + 1].y))
     var worst = 0.0
-    for i, twig in sprig {
+    for i, twig in twigs {
       worst = max(worst, (root + joints[i + 1].rotate(turn) - twig.line.tip.vec()).length())
       worst =
         max(worst, (root + joints[rule.steps[i].from].rotate(turn) - twig.line.root.vec()).length())
@@ -31,7 +31,7 @@ fn is_copy_of(rule: Rule, sprig: [Twig]) -> Bool {
 
 // Each degree-day buys at most one sprig, which is a whole copy of the ruling microbe's picture.
 fn expect_traceable(rules: Rules, budget: Warmth = plenty) {
-  for degree_day, sprig in twigs_of(ripen(rules, budget)).group_by(twig => twig.degree_day) {
+  for degree_day, twigs in twigs_of(ripen(rules, budget)).group_by(twig => twig.degree_day) {
     cause: Microbe? = match degree_day {
       0 => none
       1..=50 => :fork
@@ -39,8 +39,8 @@ fn expect_traceable(rules: Rules, budget: Warmth = plenty) {
       else => :feather
     }
 
-    expect sprig.all(twig => twig.cause == cause)
-    if cause is some(microbe) { expect is_copy_of(rules.of(microbe), sprig) }
+    expect twigs.all(twig => twig.cause == cause)
+    if cause is some(microbe) { expect is_copy_of(rules.of(microbe), twigs) }
   }
 }
 
@@ -220,12 +220,12 @@ test "a sprig has each of its picture's buds, facing the way that a twig there w
   }
 
   rule = Rule.parse(text)
-  lines = rule.sprig(pose)
+  lines = rule.lines_at(pose)
   buds = buds_of(rule, pose, lines, 3)
   expect buds.size == text.count("X")
 
   // The same rule with a short twig for each bud is drawn at another scale, but the same way up.
-  marked = Rule.parse(text.replace("X", "[<<<<<<<<F]")).sprig(pose)
+  marked = Rule.parse(text.replace("X", "[<<<<<<<<F]")).lines_at(pose)
   symbols = text.char_list().filter(symbol => symbol is 'F' | 'X')
   var twigs = List<Segment>(), markers = List<Segment>()
   for at, symbol in symbols {

@@ -65,25 +65,25 @@ fn Leaf.accepts(self, twig: Twig, older: [Twig]) -> Bool {
     and not smudges(twig, older)
 }
 
-// Whether one twig of a sprig may grow, once those before it have.
-pub fn Leaf.accepts_at(self, sprig: [Twig], at: Size) -> Bool {
-  require at < sprig.size
+// Whether one of the new twigs may grow, once those before it have.
+pub fn Leaf.accepts_at(self, new_twigs: [Twig], at: Size) -> Bool {
+  require at < new_twigs.size
 
-  @accepts(sprig[at], @twigs + sprig[..at])
+  @accepts(new_twigs[at], @twigs + new_twigs[..at])
 }
 
-pub spec fn Leaf.accepts_all(self, sprig: [Twig]) -> Bool {
-  every at in 0..sprig.size { @accepts_at(sprig, at) }
+pub spec fn Leaf.accepts_all(self, new_twigs: [Twig]) -> Bool {
+  every at in 0..new_twigs.size { @accepts_at(new_twigs, at) }
 }
 
-// Adds the whole sprig, or returns false and adds none of it.
-pub fn Leaf.add(edit self, sprig: [Twig]) -> Bool {
-  claim result == (old self).accepts_all(sprig)
-  claim @twigs == if result { old @twigs + sprig } else { old @twigs }
+// Adds all the twigs of a sprig or a rib, or returns false and adds none of them.
+pub fn Leaf.add(edit self, new_twigs: [Twig]) -> Bool {
+  claim result == (old self).accepts_all(new_twigs)
+  claim @twigs == if result { old @twigs + new_twigs } else { old @twigs }
   claim @outline == old @outline and @base == old @base
 
   size_before = @twigs.size
-  for twig in sprig {
+  for twig in new_twigs {
     if not @accepts(twig, @twigs) {
       @twigs.truncate(size_before)
       return false

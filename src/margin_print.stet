@@ -141,7 +141,7 @@ fn carve_panel(edit block: Block, microbe: Microbe, rule: Rule, panel: Panel) {
   block.line(:soot, [before + xy(0.0, 22.0), before], 8.0)
   carve_bud(edit block, before, xy(0.0, -1.0), 1.5)
   carve_arrow(edit block, xy(left + 346.0, middle))
-  carve_sprig(edit block, ink, rule, xy(left + 545.0, middle - 4.0))
+  carve_after_picture(edit block, ink, rule, xy(left + 545.0, middle - 4.0))
   block.add("</g>\n")
 
   size = min(18.0, (panel_width - 40.0) / text_width(rule.text, 1.0))
@@ -167,7 +167,7 @@ fn carve_bud(edit block: Block, at: Vec, heading: Vec, scale: F64) {
 }
 
 // The rule's own steps, pointing up from a stub of rib and fitted around `center`.
-fn carve_sprig(edit block: Block, ink: Ink, rule: Rule, center: Vec) {
+fn carve_after_picture(edit block: Block, ink: Ink, rule: Rule, center: Vec) {
   upright = xy(0.0, -1.0)
   joints = rule.joints().map(joint => joint.rotate(upright))
   stub = xy(0.0, 0.1)

@@ -8,20 +8,20 @@ pub type Snags { places: List<Size> = [] }
 pub fn Snags.new() -> Snags { Snags {} }
 
 // Whether the leaf refuses a twig at one of those places. If not, it may still refuse another.
-pub fn Snags.keep_out(edit self, leaf: Leaf, sprig: [Twig]) -> Bool {
+pub fn Snags.keep_out(edit self, leaf: Leaf, twigs: [Twig]) -> Bool {
   // This only saves time: it keeps out no sprig that the leaf would add.
-  claim if result { not leaf.accepts_all(sprig) }
+  claim if result { not leaf.accepts_all(twigs) }
 
   rank =
-    @places.find_where(at => at < sprig.size and not leaf.accepts_at(sprig, at)) else return false
+    @places.find_where(at => at < twigs.size and not leaf.accepts_at(twigs, at)) else return false
   @places[..=rank].rotate_right(1)
   true
 }
 
-// Remembers where the leaf refused this sprig.
-pub fn Snags.note(edit self, leaf: Leaf, sprig: [Twig]) {
-  for at in 0..sprig.size {
-    if not leaf.accepts_at(sprig, at) {
+// Remembers where the leaf refused these twigs.
+pub fn Snags.note(edit self, leaf: Leaf, twigs: [Twig]) {
+  for at in 0..twigs.size {
+    if not leaf.accepts_at(twigs, at) {
       @places.insert(0, at)
       return
     }

@@ -6,7 +6,8 @@ import ./segments { Segment }
 // All that one degree-day bought.
 pub data Sprig { microbe: Microbe, degree_day: Warmth, lines: Set<Segment> }
 
-// A leaf's veins in a crock of this warmth, newest first. Each list is a sprig or a piece of rib.
+// A leaf's veins in a crock of this warmth, newest first. A stroke is what one SVG path prints,
+// which has one width. So a sprig is one stroke, but a rib tapers, and takes one for each twig.
 pub fn strokes(leaf: Leaf, warmth: Warmth) -> List<List<Twig>> {
   veins = leaf.veins(warmth).reversed()
   veins.chunks_by(twig => (twig.degree_day, twig.width)).map(twigs => copy twigs)
