@@ -9,6 +9,7 @@ import ./ink { edge_width }
 import ./leaves { Leaf, Twig, Warmth }
 import ./plane { Vec, sample, xy }
 import ./sprigs { Sprig, strokes }
+import ./yard { Cabbage }
 
 // Each microbe has an ink of its own, here and in the margin.
 pub table ink_of(microbe: Microbe) -> Ink {
@@ -29,19 +30,18 @@ pub table tint_of(microbe: Microbe) -> Ink {
 pub fn carve_cabbage(
   edit block: Block,
   foot: Vec,
-  leaves: [Leaf],
-  warmth: Warmth,
+  cabbage: Cabbage,
   scale: F64 = 1.0,
   against: [Sprig] = [],
 ) {
   block.add(
-    "<g class=\"cabbage\" data-warmth=\"{warmth}\" transform=\"translate({foot.x} {foot.y}) scale({scale} {-scale})\">\n"
+    "<g class=\"cabbage\" data-warmth=\"{cabbage.warmth}\" transform=\"translate({foot.x} {foot.y}) scale({scale} {-scale})\">\n"
   )
   carve_wrapper(edit block)
   carve_core(edit block)
 
   // Veins may grow anywhere in a leaf, so the leaves come last.
-  for leaf in leaves { carve_leaf(edit block, leaf, warmth, against) }
+  for leaf in cabbage.leaves { carve_leaf(edit block, leaf, cabbage.warmth, against) }
   block.add("</g>\n")
 }
 

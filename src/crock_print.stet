@@ -2,8 +2,8 @@
 import random
 import ./block { Block }
 import ./cabbage_print { carve_cabbage }
-import ./leaves { Leaf, Warmth }
 import ./plane { Vec, between, circle, direction, sample, smooth, symmetric, xy }
+import ./yard { Cabbage }
 
 // These are measured from the middle of the lid.
 pub const crock_height = 462.0
@@ -36,9 +36,9 @@ const lid =
   smooth([xy(0.0, -7.0), xy(80.0, -3.0), xy(132.0, 9.0), xy(141.0, 27.0)]) + [xy(0.0, 22.0)]
 
 // `frost_y` is how far down the sheet the frost reaches here.
-pub data Crock { lid: Vec, warmth: Warmth, frost_y: F64 }
+pub data Crock { lid: Vec, frost_y: F64, cabbage: Cabbage }
 
-pub fn carve_crock(edit block: Block, crock: Crock, leaves: [Leaf], edit rng: random.Rng) {
+pub fn carve_crock(edit block: Block, crock: Crock, edit rng: random.Rng) {
   // The carver leaves a rim of bare paper, to lift the crock off the dark earth.
   for part in [outside, lid] {
     block.fill_outlined(:paper, symmetric(crock.lid, part), 11.0, :paper)
@@ -58,7 +58,7 @@ pub fn carve_crock(edit block: Block, crock: Crock, leaves: [Leaf], edit rng: ra
 
   ice = ice_shape(crock)
   if ice is some(shape) { block.fill(:frost, shape) }
-  carve_cabbage(edit block, crock.lid + xy(0.0, 436.0), leaves, crock.warmth)
+  carve_cabbage(edit block, crock.lid + xy(0.0, 436.0), crock.cabbage)
   if ice is some(shape) { glaze_with_ice(edit block, crock, shape) }
 }
 
@@ -83,7 +83,7 @@ fn near_wall(crock: Crock, edit rng: random.Rng) -> Vec {
 
 // The sourer the brine, the more it fizzes.
 fn carve_bubbles(edit block: Block, crock: Crock, edit rng: random.Rng) {
-  for _ in 0..crock.warmth / 5 {
+  for _ in 0..crock.cabbage.warmth / 5 {
     block.fill_outlined(
       :paper,
       circle(near_wall(crock, edit rng), between(edit rng, 2.0, 4.6)),

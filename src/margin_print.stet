@@ -4,10 +4,11 @@ import ./block { Block, Ink }
 import ./cabbage_print { ink_of }
 import ./grammar { Microbe, Rule, Rules }
 import ./growth { takes_over_after }
-import ./leaves { Leaf, Warmth }
 import ./lettering { carve_text, text_width }
 import ./plane { Vec, circle, rectangle, xy }
 import ./sheet
+import ./sprigs { tally }
+import ./yard { Cabbage }
 
 pub const title = "One Winter, Five Crocks"
 
@@ -17,30 +18,16 @@ pub const panel_gap = 30.0
 pub const panel_width = (sheet.right - sheet.left - 2.0 * panel_gap) / 3.0
 const picture_size = 184.0
 
-// How many times this microbe has rewritten a bud in a crock of this warmth.
-fn rewrite_count(leaves: [Leaf], microbe: Microbe, warmth: Warmth) -> Int {
-  twigs = leaves.flat_map(leaf => leaf.veins(warmth)).filter(twig => twig.cause == microbe)
-  Set.of(twigs.map(twig => twig.degree_day)).size
-}
-
-// A tag with a crock's warmth, and the rewrites that it bought.
-pub fn carve_tally(edit block: Block, top: Vec, leaves: [Leaf], warmth: Warmth) {
+// A tag with a crock's warmth, and the sprigs that it bought.
+pub fn carve_tally(edit block: Block, top: Vec, cabbage: Cabbage) {
   block.fill_outlined(:paper, rectangle(top.x - 188.0, top.y, top.x + 188.0, top.y + 66.0), 4.0)
-  carve_text(
-    edit block,
-    :soot,
-    warmth.with_noun("degree-day", "degree-days"),
-    top + xy(0.0, 21.0),
-    18.0,
-  )
+  carve_text(edit block, :soot, cabbage.warmth.with_noun("degree-day"), top + xy(0.0, 21.0), 18.0)
 
-  counts = Microbe.all.map(microbe => {
-    (microbe, rewrite_count(leaves, microbe, warmth).with_noun(microbe.name, "{microbe.name}s"))
-  })
-
+  counts = tally(cabbage.sprigs())
   size = 10.2
-  var x = -text_width(counts.map(count => count.1).join("  "), size) / 2.0
-  for (microbe, words) in counts {
+  var x = -text_width(counts.join("  "), size) / 2.0
+  for microbe in Microbe.all {
+    words = counts[Int(microbe)]
     carve_text(
       edit block,
       ink_of(microbe),

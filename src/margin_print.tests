@@ -1,17 +1,4 @@
-import ./growth { ripen }
 import ./reading { cuts_on, lettered, quads, span, spells }
-
-test "the tally splits a crock's warmth among the microbes, in turn" {
-  leaves = ripen(Rules.usual(), 200)
-  for (warmth, counts) in [
-    (0, [0, 0, 0]),
-    (50, [50, 0, 0]),
-    (51, [50, 1, 0]),
-    (200, [50, 75, 75]),
-  ] {
-    expect Microbe.all.map(microbe => rewrite_count(leaves, microbe, warmth)) == counts
-  }
-}
 
 test "the margin draws the rule that was given, a line for each twig" {
   var block = Block.new()

@@ -63,11 +63,11 @@ fn framed(picture: Block, edition: Str, height: F64) -> Block {
 
 fn carve_specimen(edit block: Block, cabbage: Cabbage, x: F64, against: [Sprig]) {
   // Rule 8. What it's set against has no say in which veins are carved.
-  claim before carve_cabbage(_, _, leaves, warmth, _, _) {
-    leaves == cabbage.leaves and warmth == cabbage.warmth
+  claim before carve_cabbage(_, _, carved, _, _) {
+    carved.leaves == cabbage.leaves and carved.warmth == cabbage.warmth
   }
 
-  carve_cabbage(edit block, xy(x, foot_y), cabbage.leaves, cabbage.warmth, magnification, against)
+  carve_cabbage(edit block, xy(x, foot_y), cabbage, magnification, against)
   carve_tag(edit block, cabbage, x)
 }
 
@@ -77,7 +77,7 @@ fn carve_tag(edit block: Block, cabbage: Cabbage, x: F64) {
   block.add("<g class=\"tag\" transform=\"translate({x} {tag_top}) scale(2)\">\n")
   block.fill_outlined(:indigo, rectangle(-188.0, 0.0, 188.0, 26.0), 4.0)
   carve_text(edit block, :paper, origin, xy(0.0, 13.0), min(13.0, 356.0 / text_width(origin, 1.0)))
-  carve_tally(edit block, xy(0.0, 26.0), cabbage.leaves, cabbage.warmth)
+  carve_tally(edit block, xy(0.0, 26.0), cabbage)
   block.add("</g>\n")
 }
 

@@ -13,8 +13,8 @@ import ./yard { Yard }
 // It can't read the clock or anything else outside, so the same yard gives the same print.
 pub fn make(yard: Yard) -> Text uses nothing {
   // A crock's cabbage is cut from a growth that got at least as far as the crock's own warmth.
-  claim before carve_crock(_, crock, shown, _) {
-    shown == yard.leaves and crock.warmth <= yard.warmest
+  claim before carve_crock(_, crock, _) {
+    crock.cabbage.leaves == yard.leaves and crock.cabbage.warmth <= yard.warmest
   }
 
   var block = Block.new()
@@ -26,7 +26,7 @@ pub fn make(yard: Yard) -> Text uses nothing {
 }
 
 fn carve_yard(yard: Yard) -> Block {
-  Yard { seed, winter, depths, leaves, warmths, .. } = yard
+  Yard { seed, winter, depths, .. } = yard
 
   // The carver's hand has its own stream, so that a new gouge mark can't change the weather.
   var hand = random.stream(seed, 1)
@@ -37,9 +37,9 @@ fn carve_yard(yard: Yard) -> Block {
   carve_snowfall(edit block, winter, edit hand)
   for site, x in sites {
     lid = xy(sheet.x_of(x), sheet.y_of(F64(depths[site])))
-    crock = Crock { lid, warmth: warmths[site], frost_y: frost_y(winter, lid.x) }
-    carve_crock(edit block, crock, leaves, edit hand)
-    carve_tally(edit block, lid + xy(0.0, crock_height + 16.0), leaves, crock.warmth)
+    crock = Crock { lid, frost_y: frost_y(winter, lid.x), cabbage: yard.lift(:site(site)) }
+    carve_crock(edit block, crock, edit hand)
+    carve_tally(edit block, lid + xy(0.0, crock_height + 16.0), crock.cabbage)
   }
 
   block

@@ -1,7 +1,6 @@
 // Says in words what a picture would show.
 import ./comparison { Comparison }
-import ./grammar { Microbe }
-import ./sprigs { Sprig }
+import ./sprigs { Sprig, tally }
 import ./winter { sites }
 import ./yard { Cabbage, Yard }
 
@@ -14,7 +13,7 @@ pub fn of_cabbage(cabbage: Cabbage) -> Text {
   warmth = cabbage.warmth.with_noun("degree-day")
 
   // A degree-day buys one sprig or nothing.
-  "{cabbage.origin()}: {warmth}, {tally(sprigs)}, {cabbage.warmth - sprigs.size} unspent\n"
+  "{cabbage.origin()}: {warmth}, {listed(sprigs)}, {cabbage.warmth - sprigs.size} unspent\n"
 }
 
 pub fn of_pair(left: Cabbage, right: Cabbage) -> Text {
@@ -22,9 +21,9 @@ pub fn of_pair(left: Cabbage, right: Cabbage) -> Text {
   [
     "left: {of_cabbage(left)}",
     "right: {of_cabbage(right)}",
-    "shared: {tally(comparison.shared)}\n",
-    "only left: {tally(comparison.only_left)}\n",
-    "only right: {tally(comparison.only_right)}\n",
+    "shared: {listed(comparison.shared)}\n",
+    "only left: {listed(comparison.only_left)}\n",
+    "only right: {listed(comparison.only_right)}\n",
     "{verdict(comparison)}\n",
   ].join("")
 }
@@ -34,8 +33,4 @@ pub fn verdict(comparison: Comparison) -> Text {
   "they part at degree-day {degree_day}"
 }
 
-fn tally(sprigs: [Sprig]) -> Text {
-  Microbe.all
-    .map(microbe => sprigs.count(sprig => sprig.microbe == microbe).with_noun(microbe.name))
-    .join(", ")
-}
+fn listed(sprigs: [Sprig]) -> Text { tally(sprigs).join(", ") }

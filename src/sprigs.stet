@@ -22,3 +22,10 @@ pub fn Sprig.of(stroke: [Twig]) -> Sprig? {
 pub fn sprigs_in(leaves: [Leaf], warmth: Warmth) -> List<Sprig> {
   leaves.flat_map(leaf => strokes(leaf, warmth)).filter_map(stroke => Sprig.of(stroke))
 }
+
+// Each microbe's count in turn, as in "50 forks". A tag and a report both go by this.
+pub fn tally(sprigs: [Sprig]) -> List<Text> {
+  Microbe.all.map(microbe => {
+    sprigs.count(sprig => sprig.microbe == microbe).with_noun(microbe.name)
+  })
+}
