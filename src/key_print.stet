@@ -3,11 +3,10 @@ import ./block { Block, Ink }
 import ./cabbage_print { ink_of, tint_of }
 import ./grammar { Microbe }
 import ./lettering { carve_text }
-import ./margin_print { panel_gap, panel_left, panel_width }
 import ./plane { Vec, rectangle, xy }
-import ./sheet
+import ./sheet { margin_top, panel_gap, panel_left, panel_width }
 
-const top = sheet.bottom + 34.0
+const top = margin_top
 const bottom = top + 110.0
 const middle = (top + bottom) / 2.0
 

@@ -1,69 +1,21 @@
-// Carves what explains the picture: its title, the rules in the margin, and a tally under each
-// crock.
+// Carves the rules in the margin, each as a little before-and-after picture.
 import ./block { Block, Ink }
 import ./cabbage_print { ink_of }
 import ./grammar { Microbe, Rule, Rules }
 import ./growth { takes_over_after }
 import ./lettering { carve_text, text_width }
 import ./plane { Vec, circle, rectangle, xy }
-import ./sheet
-import ./sprigs { tally }
-import ./yard { Cabbage }
+import ./sheet { margin_top, panel_gap, panel_left, panel_width }
 
-pub const title = "One Winter, Five Crocks"
-
-const panel_top = sheet.bottom + 34.0
 const panel_bottom = sheet.height - 96.0
-pub const panel_gap = 30.0
-pub const panel_width = (sheet.right - sheet.left - 2.0 * panel_gap) / 3.0
 const picture_size = 184.0
-
-// A tag with a crock's warmth, and the sprigs that it bought.
-pub fn carve_tally(edit block: Block, top: Vec, cabbage: Cabbage) {
-  block.fill_outlined(:paper, rectangle(top.x - 188.0, top.y, top.x + 188.0, top.y + 66.0), 4.0)
-  carve_text(edit block, :soot, cabbage.warmth.with_noun("degree-day"), top + xy(0.0, 21.0), 18.0)
-
-  counts = tally(cabbage.sprigs())
-  size = 10.2
-  var x = -text_width(counts.join("  "), size) / 2.0
-  for microbe in Microbe.all {
-    words = counts[Int(microbe)]
-    carve_text(
-      edit block,
-      ink_of(microbe),
-      words,
-      top + xy(x + text_width(words, size) / 2.0, 49.0),
-      size,
-    )
-    x += text_width("{words}   ", size) - text_width(" ", size)
-  }
-}
-
-pub fn carve_title(edit block: Block, edition: Str) {
-  carve_text(
-    edit block,
-    :soot,
-    title,
-    xy(sheet.left + text_width(title, 44.0) / 2.0, sheet.top - 52.0),
-    44.0,
-  )
-  carve_text(
-    edit block,
-    :persimmon,
-    edition,
-    xy(sheet.right - text_width(edition, 26.0) / 2.0, sheet.top - 43.0),
-    26.0,
-  )
-}
-
-pub fn panel_left(column: Int) -> F64 { sheet.left + F64(column) * (panel_width + panel_gap) }
 
 pub fn carve_rules(edit block: Block, rules: Rules) { carve_both_rules(edit block, rules, rules) }
 
 // The height that a second row of panels adds to the margin, if the two sides need one.
 pub fn second_row_height(left: Rules, right: Rules) -> F64 {
   are_same = Microbe.all.all(microbe => left.of(microbe).is_same_as(right.of(microbe)))
-  if are_same { 0.0 } else { panel_bottom - panel_top + panel_gap }
+  if are_same { 0.0 } else { panel_bottom - margin_top + panel_gap }
 }
 
 // `side` says whose rule it shows, where the margin has two rows.
@@ -75,8 +27,8 @@ pub fn carve_both_rules(edit block: Block, left: Rules, right: Rules) {
   for column, microbe in Microbe.all {
     ours = left.of(microbe)
     theirs = right.of(microbe)
-    upper = Panel { left: panel_left(column), top: panel_top, bottom: panel_bottom, side: "left" }
-    lower = Panel { ..upper, top: panel_top + drop, bottom: panel_bottom + drop, side: "right" }
+    upper = Panel { left: panel_left(column), top: margin_top, bottom: panel_bottom, side: "left" }
+    lower = Panel { ..upper, top: margin_top + drop, bottom: panel_bottom + drop, side: "right" }
     if ours.is_same_as(theirs) {
       // Their spaces may differ, and the choice of spelling mustn't depend on which side is which.
       rule = if ours.text >= theirs.text { ours } else { theirs }

@@ -5,15 +5,14 @@ import ./cabbage_print { carve_cabbage }
 import ./comparison { Comparison }
 import ./ground_print { across, gouge_row }
 import ./key_print { carve_key, key_height }
-import ./lettering { carve_text, text_width }
-import ./margin_print {
-  carve_both_rules, carve_rules, carve_tally, carve_title, second_row_height, title,
-}
+import ./margin_print { carve_both_rules, carve_rules, second_row_height }
 import ./plane { Vec, between, direction, rectangle, sample, xy }
 import ./report
 import ./scenery_print { carve_bough }
 import ./sheet
+import ./sheet_print { framed, title }
 import ./sprigs { Sprig }
+import ./tag_print { carve_plate_tag }
 import ./yard { Cabbage }
 
 // Two cabbages of this size just fit side by side in the frame.
@@ -52,15 +51,6 @@ pub fn of_pair(left: Cabbage, right: Cabbage) -> Text uses nothing {
   block.svg(sheet.width, height, title)
 }
 
-// A sheet with its picture and its title, and an empty margin.
-fn framed(picture: Block, edition: Str, height: F64) -> Block {
-  var block = Block.new()
-  block.fill(:paper, rectangle(0.0, 0.0, sheet.width, height))
-  block.add_framed(picture, rectangle(sheet.left, sheet.top, sheet.right, sheet.bottom))
-  carve_title(edit block, edition)
-  block
-}
-
 fn carve_specimen(edit block: Block, cabbage: Cabbage, x: F64, against: [Sprig]) {
   // Rule 8. What it's set against has no say in which veins are carved.
   claim before carve_cabbage(_, _, carved, _, _) {
@@ -68,17 +58,7 @@ fn carve_specimen(edit block: Block, cabbage: Cabbage, x: F64, against: [Sprig])
   }
 
   carve_cabbage(edit block, xy(x, foot_y), cabbage, magnification, against)
-  carve_tag(edit block, cabbage, x)
-}
-
-// The yard's tally at twice its size, beneath a band that says where the cabbage is from.
-fn carve_tag(edit block: Block, cabbage: Cabbage, x: F64) {
-  origin = cabbage.origin()
-  block.add("<g class=\"tag\" transform=\"translate({x} {tag_top}) scale(2)\">\n")
-  block.fill_outlined(:indigo, rectangle(-188.0, 0.0, 188.0, 26.0), 4.0)
-  carve_text(edit block, :paper, origin, xy(0.0, 13.0), min(13.0, 356.0 / text_width(origin, 1.0)))
-  carve_tally(edit block, xy(0.0, 26.0), cabbage)
-  block.add("</g>\n")
+  carve_plate_tag(edit block, xy(x, tag_top), cabbage)
 }
 
 // The night, the ground, and a moon behind each place where a cabbage will stand.

@@ -3,10 +3,12 @@ import random
 import ./block { Block }
 import ./crock_print { Crock, carve_crock, crock_height }
 import ./ground_print { carve_earth, carve_snow, frost_y }
-import ./margin_print { carve_rules, carve_tally, carve_title, title }
-import ./plane { rectangle, xy }
+import ./margin_print { carve_rules }
+import ./plane { xy }
 import ./scenery_print { carve_scenery, carve_snowfall }
 import ./sheet
+import ./sheet_print { framed, title }
+import ./tag_print { carve_tally }
 import ./winter { sites }
 import ./yard { Yard }
 
@@ -17,10 +19,7 @@ pub fn make(yard: Yard) -> Text uses nothing {
     crock.cabbage.leaves == yard.leaves and crock.cabbage.warmth <= yard.warmest
   }
 
-  var block = Block.new()
-  block.fill(:paper, rectangle(0.0, 0.0, sheet.width, sheet.height))
-  block.add_framed(carve_yard(yard), rectangle(sheet.left, sheet.top, sheet.right, sheet.bottom))
-  carve_title(edit block, "Winter {yard.seed}")
+  var block = framed(carve_yard(yard), "Winter {yard.seed}", sheet.height)
   carve_rules(edit block, yard.rules)
   block.svg(sheet.width, sheet.height, title)
 }
