@@ -34,6 +34,15 @@ table reaches(microbe: Microbe) -> (F64, F64) {
 const shrink_per_round = 0.88
 const leans = [0.0, 15.0, -15.0, 30.0, -30.0]  // In degrees, to find room.
 
+// A larger sprig has a heavier line, so the veins get finer as they branch. On the veins' grid,
+// these give the smallest feather a width of 32 and the largest fork 85, just under a rib's tip.
+const base_width = 24.0
+const reach_per_width = 34.0
+
+fn ink_width(reach: F64) -> Int {
+  (base_width + reach / reach_per_width).round().to_int() else panic("a reach is finite")
+}
+
 // A cabbage that has spent its warmth up to `degree_day`. It isn't told how much more there will
 // be, so that can't steer it, and equal warmth grows the same veins in any winter.
 type Growth {
@@ -124,7 +133,7 @@ fn Growth.rewrite(edit self, bud: Bud, microbe: Microbe, rule: Rule, reach: F64)
   claim @degree_day == old @degree_day and only_gains(old @leaves, @leaves, @degree_day, microbe)
   claim if result is none { @leaves == old @leaves }
 
-  width = (24.0 + reach / 34.0).round().to_int() else panic("a reach is finite")
+  width = ink_width(reach)
   for lean in leans {
     for is_mirrored in [bud.is_mirrored, not bud.is_mirrored] {
       pose = Pose {
