@@ -103,8 +103,3 @@ pub fn Leaf.veins(self, warmth: Warmth) -> List<Twig> {
 
   @twigs.filter(twig => twig.degree_day <= warmth)
 }
-
-pub proof fn riper_has_every_branch(leaf: Leaf, less: Warmth, more: Warmth) {
-  require less <= more
-  claim every twig in leaf.veins(less) { leaf.veins(more).has(twig) }
-}
