@@ -1,6 +1,7 @@
 // These tests run the real main on a simulated machine.
 import server/scenarios { CommandResult, read_file, run_command }
 import ./grammar { Microbe, Rule, Rules }
+import ./sample_rules { no_room }
 
 fn with_tool(scene: fn()) { scenarios.run(main, autostart: false, files: [], scene) }
 
@@ -53,20 +54,27 @@ test "so is a report that can't be saved" with scenarios {
   })
 }
 
-// Its twigs almost touch, so its ink runs together at every size.
-const no_room = "F[F<[X+F]++]++++++++<F+++FFX"
-
 test "a rule that finds no room is named, and the print is still saved" with scenarios {
   with_tool(() => {
-    expect run_command("--fork '{no_room}' --out a.svg") == CommandResult {
-      stderr: "crocks: --fork: this rule found no room, so no crock has any forks\n",
-    }
+    expect run_command("--fork '{no_room}' --out a.svg")
+      == CommandResult { stderr: found_no_room("--fork", "fork") }
 
     expect read_file("a.svg") is some(svg) and svg.contains("<title>curl, ")
-    expect run_command("--seed 7 --feather '{no_room}' --out a.svg") == CommandResult {
-      stderr: "crocks: --feather: this rule found no room, so no crock has any feathers\n",
-    }
+    expect run_command("--seed 7 --feather '{no_room}' --out a.svg")
+      == CommandResult { stderr: found_no_room("--feather", "feather") }
   })
+}
+
+fn found_no_room(option: Str, microbe: Str) -> Text {
+  "crocks: {option}: this rule found no room, so no crock has any {microbe}s\n"
+}
+
+fn may_grow_fewer(option: Str, microbe: Str) -> Text {
+  "crocks: {option}: this rule's shortest twig may be too fine to carve, so fewer {microbe}s may grow\n"
+}
+
+fn too_fine_for_any(option: Str, microbe: Str) -> Text {
+  "crocks: {option}: this rule's shortest twig may be too fine to carve, and no crock has any {microbe}s\n"
 }
 
 // A line for each microbe whose rule is too fine, or that has no sprig anywhere in the print.
@@ -79,7 +87,7 @@ fn warnings_for(svg: Str, is_too_fine: [Bool]) -> Text {
     } else if is_too_fine[at] {
       lines += too_fine_for_any("--{name}", name)
     } else if not has_any {
-      lines += "crocks: --{name}: this rule found no room, so no crock has any {name}s\n"
+      lines += found_no_room("--{name}", name)
     }
   }
 
@@ -112,12 +120,9 @@ test "several warnings come in the microbes' order, whatever the options' order"
   with_tool(() => {
     expect run_command("--feather '{no_room}' --curl '{no_room}' --fork '{no_room}' -o a.svg")
       == CommandResult {
-        stderr: """
-          crocks: --fork: this rule found no room, so no crock has any forks
-          crocks: --curl: this rule found no room, so no crock has any curls
-          crocks: --feather: this rule found no room, so no crock has any feathers
-
-          """,
+        stderr: found_no_room("--fork", "fork")
+          + found_no_room("--curl", "curl")
+          + found_no_room("--feather", "feather"),
       }
   })
 }
@@ -226,9 +231,8 @@ test "a plate's or a report's warnings judge all five crocks, shown or not" with
   options = each("--crock frozen", "--crock frozen --report", "--report")
   with_tool(() => {
     expect run_command("{options} -o a") == CommandResult {}
-    expect run_command("{options} --curl '{no_room}' -o a") == CommandResult {
-      stderr: "crocks: --curl: this rule found no room, so no crock has any curls\n",
-    }
+    expect run_command("{options} --curl '{no_room}' -o a")
+      == CommandResult { stderr: found_no_room("--curl", "curl") }
   })
 }
 
@@ -313,7 +317,7 @@ test "the right's rule is warned about by its own option" with scenarios {
         they part at degree-day 6
 
         """,
-      stderr: "crocks: --against-feather: this rule found no room, so no crock has any feathers\n",
+      stderr: found_no_room("--against-feather", "feather"),
     }
   })
 }
@@ -387,12 +391,9 @@ test "the right's warnings follow the left's, even for a rule taken from the lef
       "--crock frozen --curl '{no_room}' --against-fork '{no_room}' {each("", "--report")} -o a"
     )
       == CommandResult {
-        stderr: """
-          crocks: --curl: this rule found no room, so no crock has any curls
-          crocks: --against-fork: this rule found no room, so no crock has any forks
-          crocks: --against-curl: this rule found no room, so no crock has any curls
-
-          """,
+        stderr: found_no_room("--curl", "curl")
+          + found_no_room("--against-fork", "fork")
+          + found_no_room("--against-curl", "curl"),
       }
   })
 }
@@ -657,14 +658,6 @@ test "a wide V runs out of buds where it wouldn't lie across a vein" with scenar
   })
 }
 
-fn may_grow_fewer(option: Str, microbe: Str) -> Text {
-  "crocks: {option}: this rule's shortest twig may be too fine to carve, so fewer {microbe}s may grow\n"
-}
-
-fn too_fine_for_any(option: Str, microbe: Str) -> Text {
-  "crocks: {option}: this rule's shortest twig may be too fine to carve, and no crock has any {microbe}s\n"
-}
-
 test "a rule that's too fine keeps its sprigs, and I'm told why they may be few" with scenarios {
   (microbe, rule, tally) = each(
     ("feather", "F<".repeat(26), "75 curls, 96 feathers, 159 unspent"),
@@ -774,10 +767,10 @@ test "all kinds of warning come in one order, and each side's under its own name
   rules = "--feather '{fine}' --curl '{no_room}' --against-fork '{finer}'"
   with_tool(() => {
     expect run_command("--crock frozen {rules} {each("", "--report")} -o a") == CommandResult {
-      stderr: "crocks: --curl: this rule found no room, so no crock has any curls\n"
+      stderr: found_no_room("--curl", "curl")
         + may_grow_fewer("--feather", "feather")
         + too_fine_for_any("--against-fork", "fork")
-        + "crocks: --against-curl: this rule found no room, so no crock has any curls\n"
+        + found_no_room("--against-curl", "curl")
         + may_grow_fewer("--against-feather", "feather"),
     }
   })

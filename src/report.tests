@@ -1,4 +1,5 @@
 import ./grammar { Rule, Rules }
+import ./sample_rules { no_room }
 
 test "a count of 1 takes the singular" {
   lace = Yard(1, Rules.usual()).lift(:drift)
@@ -11,7 +12,7 @@ test "a count of 1 takes the singular" {
 }
 
 test "the degree-days of a microbe that has no room are unspent, though later ones buy sprigs" {
-  rules = Rules { ..Rules.usual(), curl: Rule.parse("F[F<[X+F]++]++++++++<F+++FFX") }
+  rules = Rules { ..Rules.usual(), curl: Rule.parse(no_room) }
   expect of_cabbage(Yard(5, rules).lift(:site(4)))
     == "winter 5, crock 5: 126 degree-days, 50 forks, 0 curls, 1 feather, 75 unspent\n"
 }
@@ -30,7 +31,7 @@ test "a comparison gives six lines" {
 }
 
 test "more warmth that bought nothing leaves the same veins" {
-  rules = Rules { ..Rules.usual(), feather: Rule.parse("F[F<[X+F]++]++++++++<F+++FFX") }
+  rules = Rules { ..Rules.usual(), feather: Rule.parse(no_room) }
   yard = Yard(1, rules)
   expect of_pair(yard.lift(:drift), yard.lift(:site(2))).ends_with("\nthe same veins\n")
 }
