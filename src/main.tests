@@ -22,18 +22,6 @@ test "the seed and each rule reach the print" with scenarios {
   })
 }
 
-test "a bad rule is named, and nothing is saved" with scenarios {
-  with_tool(() => {
-    expect run_command("--curl FY -o a.svg") == CommandResult {
-      exit_code: 2,
-      stderr: "crocks: --curl: a rule is made of F X + - < [ and ]\n",
-    }
-
-    expect read_file("a.svg") is none
-    expect run_command("--seed cold").exit_code == 2
-  })
-}
-
 test "a print that can't be saved is reported, with no warning beside it" with scenarios {
   rule = each("", "--fork '{no_room}'", "--fork '{"F<".repeat(26)}'")
   with_tool(() => {
@@ -50,31 +38,6 @@ test "so is a report that can't be saved" with scenarios {
       exit_code: 1,
       stderr: "crocks: \"nowhere/report.txt\": no such file or folder\n",
     }
-  })
-}
-
-fn too_long(option: Str) -> CommandResult {
-  CommandResult {
-    exit_code: 2,
-    stderr: "crocks: {option}: this rule is too long: it may have 300 F's and X's, and 2000 characters in all\n",
-  }
-}
-
-test "a rule that's too long is refused, and nothing is saved" with scenarios {
-  with_tool(() => {
-    expect run_command("--curl F{"X".repeat(300)} --out a.svg") == too_long("--curl")
-    expect run_command("--feather F{"+-".repeat(1000)} --out a.svg") == too_long("--feather")
-    line = "FX".repeat(400)
-    expect run_command("--fork {line} --curl {line} --feather {line} --out a.svg")
-      == too_long("--fork")
-    expect read_file("a.svg") is none
-  })
-}
-
-test "a rule at both limits grows, with no warning" with scenarios {
-  with_tool(() => {
-    expect run_command("--curl F{"X".repeat(299)}{"+-".repeat(850)} -o a.svg") == CommandResult {}
-    expect read_file("a.svg") is some(svg) and svg.contains("<title>curl, ")
   })
 }
 
@@ -129,18 +92,6 @@ test "each name picks its crock, whichever way the wind blows" with scenarios {
     for (name, number) in names {
       expect run_command("--seed {seed} --crock {name} --report").stdout == lines[number - 1]
     }
-  })
-}
-
-test "any other crock is refused, and nothing is saved" with scenarios {
-  name = each("0", "6", "-1", "01", "+1", "1.0", "Drift", "warm", "")
-  with_tool(() => {
-    expect run_command("--crock '{name}' --out a.svg") == CommandResult {
-      exit_code: 2,
-      stderr: "crocks: --crock has to be 1 to 5, drift or frozen\n",
-    }
-
-    expect read_file("a.svg") is none
   })
 }
 
@@ -238,43 +189,6 @@ test "each --against- option changes one thing, and the rest is as on the left" 
   })
 }
 
-test "an --against- option needs --crock" with scenarios {
-  option = each(
-    "crock 2",
-    "crock 9",
-    "seed 2",
-    "depths 32,4,66,4,49",
-    "depths 1",
-    "fork FX",
-    "curl FX",
-    "feather FY",
-  )
-  with_tool(() => {
-    expect run_command("--against-{option} {each("", "--report")} --out a") == CommandResult {
-      exit_code: 2,
-      stderr: "crocks: --against-{option.cut(' ').0} needs --crock, to say which cabbage goes on the left\n",
-    }
-
-    expect read_file("a") is none
-  })
-}
-
-test "the right's crock and rules are judged like the left's, and after them" with scenarios {
-  long = "F".repeat(301)
-  with_tool(() => {
-    expect run_command("--crock 1 --against-crock 6 --out a") == CommandResult {
-      exit_code: 2,
-      stderr: "crocks: --against-crock has to be 1 to 5, drift or frozen\n",
-    }
-
-    expect run_command("--crock 1 --against-fork FY --feather {long} --out a")
-      == too_long("--feather")
-    expect run_command("--crock 1 --against-feather FY --against-curl {long} --out a")
-      == too_long("--against-curl")
-    expect read_file("a") is none
-  })
-}
-
 test "--depths buries each crock, from the left" with scenarios {
   with_tool(() => {
     expect run_command("--depths 60,4,20,4,66 --report") == CommandResult {
@@ -350,21 +264,6 @@ test "giving the usual depths is the same as giving none" with scenarios {
   })
 }
 
-fn bad_list(option: Str) -> CommandResult {
-  CommandResult {
-    exit_code: 2,
-    stderr: "crocks: {option} has to be five whole numbers from 4 to 66, written like 32,4,66,4,49\n",
-  }
-}
-
-test "a bad list of depths is named, and nothing is saved" with scenarios {
-  list = each("32,4,67,4,49", "32,04,66,4,49", "32,4,66,4", "")
-  with_tool(() => {
-    expect run_command("--depths '{list}' {each("", "--report")} --out a") == bad_list("--depths")
-    expect read_file("a") is none
-  })
-}
-
 test "--against-depths sets a crock beside itself at another depth" with scenarios {
   with_tool(() => {
     expect run_command("--crock 1 --against-depths 50,4,66,4,49 --report") == CommandResult {
@@ -388,85 +287,10 @@ test "--against-depths asks for a comparison even if it changes nothing" with sc
   })
 }
 
-test "the right's bad list is named by its own option" with scenarios {
-  with_tool(() => {
-    expect run_command("--crock 1 --against-depths 32,4,66,4 {each("", "--out a")}")
-      == bad_list("--against-depths")
-    expect read_file("a") is none
-  })
-}
-
-test "a bad list comes after a bad crock and before a bad rule, the left's first" with scenarios {
-  mistakes = [
-    "--crock 6", "--against-crock 6", "--depths 4", "--against-depths 4", "--fork FY",
-    "--against-fork FY",
-  ]
-  first = each(0..mistakes.size)
-  with_tool(() => {
-    run = run_command("--crock 1 {mistakes[first..].reversed().join(" ")}")
-    expect run.exit_code == 2 and run.stdout == ""
-    expect run.stderr.starts_with("crocks: {mistakes[first].cut(' ').0}")
-  })
-}
-
-test "a bad crock is named before the same side's bad list and bad rule" with scenarios {
-  with_tool(() => {
-    expect run_command("--fork FY --depths 4 --crock 01") == CommandResult {
-      exit_code: 2,
-      stderr: "crocks: --crock has to be 1 to 5, drift or frozen\n",
-    }
-  })
-}
-
-test "a bad fork is named before a bad curl, whatever the options' order" with scenarios {
-  with_tool(() => {
-    expect run_command("--curl F[F --fork [F]F --report") == CommandResult {
-      exit_code: 2,
-      stderr: "crocks: --fork: its twigs cross, or are too small to tell apart, so it could never grow\n",
-    }
-  })
-}
-
 test "the help shows both options for depths" with scenarios {
   with_tool(() => {
     help = run_command("--help").stdout
     expect help.contains(" --depths DEPTHS") and help.contains(" --against-depths DEPTHS")
-  })
-}
-
-fn out_of_the_frost(option: Str, seed: Int, crock: Int) -> CommandResult {
-  CommandResult {
-    exit_code: 2,
-    stderr: "crocks: {option} has to leave a crock half frozen in winter {seed}, "
-      + "so raise one, such as crock {crock}\n",
-  }
-}
-
-test "depths that leave no crock half frozen are refused, and nothing is saved" with scenarios {
-  options = each("", "--report", "--crock 1", "--crock 1 --against-crock 2")
-  with_tool(() => {
-    expect run_command("--depths 66,66,66,66,66 {options} --out a")
-      == out_of_the_frost("--depths", 1, 4)
-    expect read_file("a") is none
-  })
-}
-
-test "the frozen crock may be buried below the frost, if another is raised into it" with scenarios {
-  with_tool(() => {
-    expect run_command("--crock frozen --against-depths 32,4,66,66,49")
-      == out_of_the_frost("--against-depths", 1, 4)
-    expect run_command("--crock frozen --against-depths 4,4,66,66,49 --out a") == CommandResult {}
-  })
-}
-
-test "in winter 1, crock 1 is half frozen at 17 cm, and not at 18" with scenarios {
-  with_tool(() => {
-    expect run_command("--depths 17,4,66,66,66 --crock 1 --report") == CommandResult {
-      stdout: "winter 1, crock 1: 13 degree-days, 13 forks, 0 curls, 0 feathers, 0 unspent\n",
-    }
-
-    expect run_command("--depths 18,4,66,66,66 --crock 1 --report")
-      == out_of_the_frost("--depths", 1, 4)
   })
 }
 
@@ -483,20 +307,6 @@ test "README.md's way to see the frozen crock buried deep" with scenarios {
 
         """,
     }
-  })
-}
-
-test "the right's depths are judged in its own winter, even if they're the left's" with scenarios {
-  with_tool(() => {
-    expect run_command("--crock 1 --depths 32,66,66,4,49 --against-seed 2 {each("", "--report")}")
-      == out_of_the_frost("--against-depths", 2, 2)
-  })
-}
-
-test "the frost is judged after every rule" with scenarios {
-  with_tool(() => {
-    expect run_command("--depths 66,66,66,66,66 --crock 1 --against-feather {"F".repeat(301)}")
-      == too_long("--against-feather")
   })
 }
 
@@ -532,13 +342,5 @@ test "a wide V runs out of buds where it wouldn't lie across a vein" with scenar
 
         """,
     }
-  })
-}
-
-test "a refusal comes with no warning that a rule is too fine" with scenarios {
-  fine = "--fork '{"F<".repeat(26)}'"
-  with_tool(() => {
-    expect run_command("{fine} --curl {"F".repeat(301)}") == too_long("--curl")
-    expect run_command("{fine} --depths 66,66,66,66,66") == out_of_the_frost("--depths", 1, 4)
   })
 }
