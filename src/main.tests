@@ -1,8 +1,11 @@
-// These tests run the real main on a simulated machine.
+// These tests run the real main on a simulated machine, and read what it makes. Its refusals are
+// tested in request.tests, and its warnings in warnings.tests.
 import server/scenarios { CommandResult, read_file, run_command }
 import ./command { with_tool }
 import ./grammar { Rule, Rules }
 import ./sample_rules { no_room }
+
+// The yard's print, and the help.
 
 test "it prints winter 1, or saves the same print" with scenarios {
   with_tool(() => {
@@ -22,24 +25,14 @@ test "the seed and each rule reach the print" with scenarios {
   })
 }
 
-test "a print that can't be saved is reported, with no warning beside it" with scenarios {
-  rule = each("", "--fork '{no_room}'", "--fork '{"F<".repeat(26)}'")
+test "the help shows both options for depths" with scenarios {
   with_tool(() => {
-    expect run_command("{rule} -o nowhere/a.svg") == CommandResult {
-      exit_code: 1,
-      stderr: "crocks: \"nowhere/a.svg\": no such file or folder\n",
-    }
+    help = run_command("--help").stdout
+    expect help.contains(" --depths DEPTHS") and help.contains(" --against-depths DEPTHS")
   })
 }
 
-test "so is a report that can't be saved" with scenarios {
-  with_tool(() => {
-    expect run_command("--report --out nowhere/report.txt") == CommandResult {
-      exit_code: 1,
-      stderr: "crocks: \"nowhere/report.txt\": no such file or folder\n",
-    }
-  })
-}
+// Reports and close-ups.
 
 test "a report gives a line for each crock, and can be saved" with scenarios {
   command = "--fork F[+FX][-FX] --curl 'F[--X]F+++F+++F+++<F' --report"
@@ -92,6 +85,71 @@ test "each name picks its crock, whichever way the wind blows" with scenarios {
     for (name, number) in names {
       expect run_command("--seed {seed} --crock {name} --report").stdout == lines[number - 1]
     }
+  })
+}
+
+// Rules that branch at their bud.
+
+test "a straight line with the bud in its middle grows only where it crosses no vein"
+    with scenarios {
+  (option, tally) = each(
+    ("--fork", "5 forks, 75 curls, 255 feathers, 45 unspent"),
+    ("--feather", "50 forks, 75 curls, 44 feathers, 211 unspent"),
+  )
+  with_tool(() => {
+    expect run_command("--crock drift {option} '[+++++++++F]F' --report")
+      == CommandResult { stdout: "winter 1, crock 2: 380 degree-days, {tally}\n" }
+  })
+}
+
+test "a narrow V still finds room for all its forks" with scenarios {
+  with_tool(() => {
+    expect run_command("--crock drift --fork '[+FX][-FX]' --report") == CommandResult {
+      stdout: "winter 1, crock 2: 380 degree-days, 50 forks, 75 curls, 255 feathers, 0 unspent\n",
+    }
+  })
+}
+
+test "a wide V runs out of buds where it wouldn't lie across a vein" with scenarios {
+  with_tool(() => {
+    expect run_command("--fork '[+++FX][---FX]' --report") == CommandResult {
+      stdout: """
+        winter 1, crock 1: 36 degree-days, 28 forks, 0 curls, 0 feathers, 8 unspent
+        winter 1, crock 2: 380 degree-days, 28 forks, 75 curls, 255 feathers, 22 unspent
+        winter 1, crock 3: 264 degree-days, 28 forks, 75 curls, 139 feathers, 22 unspent
+        winter 1, crock 4: 5 degree-days, 5 forks, 0 curls, 0 feathers, 0 unspent
+        winter 1, crock 5: 115 degree-days, 28 forks, 65 curls, 0 feathers, 22 unspent
+
+        """,
+    }
+  })
+}
+
+// Comparisons.
+
+test "a comparison's plate can be saved" with scenarios {
+  yard = Yard(1, Rules.usual())
+  with_tool(() => {
+    expect run_command("--crock 1 --against-crock 5 --out plate.svg") == CommandResult {}
+    expect read_file("plate.svg") == plate.of_pair(yard.lift(:site(0)), yard.lift(:site(4)))
+  })
+}
+
+test "each --against- option changes one thing, and the rest is as on the left" with scenarios {
+  left = "--seed 3 --depths 9,4,60,4,20 --crock 3 --fork F[+FX][-FX] --curl FX+F --feather F[++F]FX"
+  (option, value) = each(
+    ("crock", "2"),
+    ("seed", "-4"),
+    ("depths", "32,4,66,4,49"),
+    ("fork", "FX"),
+    ("curl", "FX"),
+    ("feather", "FX"),
+  )
+  with_tool(() => {
+    spelled_out = "{left.replace("--", "--against-")} --against-{option} {value}"
+    run = run_command("{left} --against-{option} {value}")
+    expect run.exit_code == 0 and run == run_command("{left} {spelled_out}")
+    expect run != run_command("{left} {left.replace("--", "--against-")}")
   })
 }
 
@@ -163,31 +221,7 @@ test "a rule may begin with a dash, and its spaces change no vein" with scenario
   })
 }
 
-test "a comparison's plate can be saved" with scenarios {
-  yard = Yard(1, Rules.usual())
-  with_tool(() => {
-    expect run_command("--crock 1 --against-crock 5 --out plate.svg") == CommandResult {}
-    expect read_file("plate.svg") == plate.of_pair(yard.lift(:site(0)), yard.lift(:site(4)))
-  })
-}
-
-test "each --against- option changes one thing, and the rest is as on the left" with scenarios {
-  left = "--seed 3 --depths 9,4,60,4,20 --crock 3 --fork F[+FX][-FX] --curl FX+F --feather F[++F]FX"
-  (option, value) = each(
-    ("crock", "2"),
-    ("seed", "-4"),
-    ("depths", "32,4,66,4,49"),
-    ("fork", "FX"),
-    ("curl", "FX"),
-    ("feather", "FX"),
-  )
-  with_tool(() => {
-    spelled_out = "{left.replace("--", "--against-")} --against-{option} {value}"
-    run = run_command("{left} --against-{option} {value}")
-    expect run.exit_code == 0 and run == run_command("{left} {spelled_out}")
-    expect run != run_command("{left} {left.replace("--", "--against-")}")
-  })
-}
+// Chosen depths.
 
 test "--depths buries each crock, from the left" with scenarios {
   with_tool(() => {
@@ -212,23 +246,6 @@ test "the drift's crock can be buried too" with scenarios {
 
         """,
     }
-  })
-}
-
-test "both sides of a comparison are buried at --depths" with scenarios {
-  with_tool(() => {
-    expect run_command("--seed 2 --depths 4,4,40,30,55 --crock 5 --against-crock 3 --report")
-      == CommandResult {
-        stdout: """
-          left: winter 2, crock 5: 146 degree-days, 50 forks, 75 curls, 21 feathers, 0 unspent
-          right: winter 2, crock 3: 94 degree-days, 50 forks, 44 curls, 0 feathers, 0 unspent
-          shared: 50 forks, 44 curls, 0 feathers
-          only left: 0 forks, 31 curls, 21 feathers
-          only right: 0 forks, 0 curls, 0 feathers
-          they part at degree-day 95
-
-          """,
-      }
   })
 }
 
@@ -264,6 +281,23 @@ test "giving the usual depths is the same as giving none" with scenarios {
   })
 }
 
+test "both sides of a comparison are buried at --depths" with scenarios {
+  with_tool(() => {
+    expect run_command("--seed 2 --depths 4,4,40,30,55 --crock 5 --against-crock 3 --report")
+      == CommandResult {
+        stdout: """
+          left: winter 2, crock 5: 146 degree-days, 50 forks, 75 curls, 21 feathers, 0 unspent
+          right: winter 2, crock 3: 94 degree-days, 50 forks, 44 curls, 0 feathers, 0 unspent
+          shared: 50 forks, 44 curls, 0 feathers
+          only left: 0 forks, 31 curls, 21 feathers
+          only right: 0 forks, 0 curls, 0 feathers
+          they part at degree-day 95
+
+          """,
+      }
+  })
+}
+
 test "--against-depths sets a crock beside itself at another depth" with scenarios {
   with_tool(() => {
     expect run_command("--crock 1 --against-depths 50,4,66,4,49 --report") == CommandResult {
@@ -287,13 +321,6 @@ test "--against-depths asks for a comparison even if it changes nothing" with sc
   })
 }
 
-test "the help shows both options for depths" with scenarios {
-  with_tool(() => {
-    help = run_command("--help").stdout
-    expect help.contains(" --depths DEPTHS") and help.contains(" --against-depths DEPTHS")
-  })
-}
-
 test "README.md's way to see the frozen crock buried deep" with scenarios {
   with_tool(() => {
     expect run_command("--crock frozen --against-depths 32,4,66,66,4 --report") == CommandResult {
@@ -310,37 +337,23 @@ test "README.md's way to see the frozen crock buried deep" with scenarios {
   })
 }
 
-test "a straight line with the bud in its middle grows only where it crosses no vein"
-    with scenarios {
-  (option, tally) = each(
-    ("--fork", "5 forks, 75 curls, 255 feathers, 45 unspent"),
-    ("--feather", "50 forks, 75 curls, 44 feathers, 211 unspent"),
-  )
-  with_tool(() => {
-    expect run_command("--crock drift {option} '[+++++++++F]F' --report")
-      == CommandResult { stdout: "winter 1, crock 2: 380 degree-days, {tally}\n" }
-  })
-}
+// What can't be saved.
 
-test "a narrow V still finds room for all its forks" with scenarios {
+test "a print that can't be saved is reported, with no warning beside it" with scenarios {
+  rule = each("", "--fork '{no_room}'", "--fork '{"F<".repeat(26)}'")
   with_tool(() => {
-    expect run_command("--crock drift --fork '[+FX][-FX]' --report") == CommandResult {
-      stdout: "winter 1, crock 2: 380 degree-days, 50 forks, 75 curls, 255 feathers, 0 unspent\n",
+    expect run_command("{rule} -o nowhere/a.svg") == CommandResult {
+      exit_code: 1,
+      stderr: "crocks: \"nowhere/a.svg\": no such file or folder\n",
     }
   })
 }
 
-test "a wide V runs out of buds where it wouldn't lie across a vein" with scenarios {
+test "so is a report that can't be saved" with scenarios {
   with_tool(() => {
-    expect run_command("--fork '[+++FX][---FX]' --report") == CommandResult {
-      stdout: """
-        winter 1, crock 1: 36 degree-days, 28 forks, 0 curls, 0 feathers, 8 unspent
-        winter 1, crock 2: 380 degree-days, 28 forks, 75 curls, 255 feathers, 22 unspent
-        winter 1, crock 3: 264 degree-days, 28 forks, 75 curls, 139 feathers, 22 unspent
-        winter 1, crock 4: 5 degree-days, 5 forks, 0 curls, 0 feathers, 0 unspent
-        winter 1, crock 5: 115 degree-days, 28 forks, 65 curls, 0 feathers, 22 unspent
-
-        """,
+    expect run_command("--report --out nowhere/report.txt") == CommandResult {
+      exit_code: 1,
+      stderr: "crocks: \"nowhere/report.txt\": no such file or folder\n",
     }
   })
 }

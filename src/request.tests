@@ -24,9 +24,9 @@ fn out_of_the_frost(option: Str, seed: Int, crock: Int) -> CommandResult {
   }
 }
 
-// Crocks, and comparisons that have none.
+// Crocks that are bad or missing.
 
-test "any other crock is refused, and nothing is saved" with scenarios {
+test "a crock that isn't 1 to 5, drift or frozen is refused, and nothing is saved" with scenarios {
   name = each("0", "6", "-1", "01", "+1", "1.0", "Drift", "warm", "")
   with_tool(() => {
     expect run_command("--crock '{name}' --out a.svg") == CommandResult {
