@@ -108,56 +108,51 @@ def read_margin(sheet, rules):
 
 
 def check_copies(leaf, pictures):
+    for stroke in leaf.strokes:
+        assert stroke.ink == INKS[stroke.cause], stroke
     for sprig in leaf.sprigs:
-        cause = sprig.title.split(",")[0]
-        assert sprig.ink == INKS[cause], sprig
-        if cause != "rib":
-            # A sprig is written last twig first. Both it and the margin are rounded.
-            twigs = as_complex(reversed(sprig.twigs))
-            reach = max(abs(tip - twigs[0][0]) for _, tip in twigs)
-            assert fits(pictures[cause], twigs, slack=1.5 + reach / 500), sprig
+        # A sprig is written last twig first. Both it and the margin are rounded.
+        twigs = as_complex(reversed(sprig.twigs))
+        reach = max(abs(tip - twigs[0][0]) for _, tip in twigs)
+        assert fits(pictures[sprig.cause], twigs, slack=1.5 + reach / 500), sprig
 
 
 def check_titles(cabbage):
-    """Each microbe's titles count up from its first degree-day. Returns the days that they name."""
-    titles = [sprig.title for sprig in cabbage.sprigs if sprig.title != "rib"]
-    days = []
+    """Each microbe's titles count up from its first degree-day. Returns the degree-days that they name."""
+    titles = [sprig.title for sprig in cabbage.sprigs]
+    degree_days = []
     for microbe, first, last in TURNS:
         count = sum(title.startswith(microbe) for title in titles)
         turn = range(first, min(last, cabbage.warmth) + 1)[:count]
-        assert {f"{microbe}, degree-day {day}" for day in turn} <= set(titles), f"misnamed {microbe}s"
-        days += turn
-    assert len(days) == len(titles), f"{cabbage.warmth} degree-days bought {len(titles)} sprigs"
-    return days
+        assert {f"{microbe}, degree-day {number}" for number in turn} <= set(titles), f"misnamed {microbe}s"
+        degree_days += turn
+    assert len(degree_days) == len(titles), f"{cabbage.warmth} degree-days bought {len(titles)} sprigs"
+    return degree_days
 
 
 def check_buds(leaf, models):
     """In the order of their titles, sprigs use up the buds on the rib and on earlier sprigs."""
-    ribs = sorted((sprig for sprig in leaf.sprigs if sprig.title == "rib"), key=lambda rib: rib.width)
-    buds = Counter({rib.twigs[0][1]: 2 for rib in ribs})
-    buds[ribs[0].twigs[0][1]] += 1
-    grown = [sprig for sprig in leaf.sprigs if sprig.title != "rib"]
-    for sprig in sorted(grown, key=lambda sprig: int(sprig.title.split()[-1])):
+    buds = Counter({piece.twigs[0][1]: 2 for piece in leaf.rib})
+    buds[leaf.rib[0].twigs[0][1]] += 1
+    for sprig in leaf.sprigs:
         twigs = sprig.twigs[::-1]
         assert buds[twigs[0][0]] > 0, f"{sprig.title} grows where there's no bud"
         buds[twigs[0][0]] -= 1
-        model = models[sprig.title.split(",")[0]]
+        model = models[sprig.cause]
         joints = dict(zip(sum(model.twigs, ()), sum(twigs, ())))
         buds.update(joints[joint] for joint, _ in model.buds)
 
 
 def check_headings(leaf, models):
     """Each sprig sets out the way that a bud at its root faces, by the picture of the sprig that bears it."""
-    ribs = sorted((sprig for sprig in leaf.sprigs if sprig.title == "rib"), key=lambda rib: rib.width)
     headings = defaultdict(list)
-    for rib in ribs:
-        [(root, tip)] = as_complex(rib.twigs)
-        angles = [0, 60, -60] if rib is ribs[0] else [38, -38]
+    for piece in leaf.rib:
+        [(root, tip)] = as_complex(piece.twigs)
+        angles = [0, 60, -60] if piece is leaf.rib[0] else [38, -38]
         headings[tip] += [(tip - root) * cmath.rect(1, math.radians(angle)) for angle in angles]
 
-    grown = [sprig for sprig in leaf.sprigs if sprig.title != "rib"]
-    for sprig in sorted(grown, key=lambda sprig: int(sprig.title.split()[-1])):
-        model, twigs = models[sprig.title.split(",")[0]], as_complex(reversed(sprig.twigs))
+    for sprig in leaf.sprigs:
+        model, twigs = models[sprig.cause], as_complex(reversed(sprig.twigs))
 
         # A picture's own bud faces along 1. A straight sprig fits whether or not it's mirrored.
         ways = [
@@ -174,13 +169,13 @@ def check(seed, rules, options, more=()):
     sheet = printed.run(seed, options, more)
     pictures = read_margin(sheet, rules)
     cabbages = printed.cabbages(sheet)
-    assert {sprig.ink for sprig in max(cabbages).sprigs} == set(INKS.values()), rules
+    assert {stroke.ink for stroke in max(cabbages).strokes} == set(INKS.values()), rules
     models = {microbe: draw(rule) for microbe, rule in zip(MICROBES, rules)}
     for cabbage in cabbages:
-        days = check_titles(cabbage)
+        degree_days = check_titles(cabbage)
         if rules == USUAL:
             # These rules have room for at least 330 sprigs, so no degree-day goes unspent till then.
-            assert days[:330] == list(range(1, min(cabbage.warmth, 330) + 1))
+            assert degree_days[:330] == list(range(1, min(cabbage.warmth, 330) + 1))
         for leaf in cabbage.leaves:
             check_copies(leaf, pictures)
             check_buds(leaf, models)

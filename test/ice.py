@@ -65,7 +65,7 @@ def spots_on_sprigs(group):
     scale = float(re.fullmatch(r"scale\((\S+)\)", group.find("*[@class='leaf']").get("transform"))[1])
     return [
         complex(x, foot) + scale * spot.conjugate()
-        for sprig in printed.read_cabbage(group).sprigs if sprig.title != "rib"
+        for sprig in printed.read_cabbage(group).sprigs
         for root, tip in sprig.twigs
         for spot in ((complex(*root) + complex(*tip)) / 2, complex(*tip))
     ]

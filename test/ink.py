@@ -46,7 +46,7 @@ def check_leaf(leaf, edge_width):
             root = parents[root]
         return ways
 
-    marks = [(twig, sprig.width, sprig.title) for sprig in leaf.sprigs for twig in sprig.twigs]
+    marks = [(twig, stroke.width, stroke.title) for stroke in leaf.strokes for twig in stroke.twigs]
     marks += [(edge, edge_width, "edge") for edge in zip(leaf.outline, leaf.outline[1:] + leaf.outline[:1])]
     for (one, width, cause), (other, other_width, other_cause) in close_pairs(marks):
         causes, touching = {cause, other_cause}, (width + other_width) / 2
@@ -75,7 +75,7 @@ def check(rules):
     ripest = max(printed.cabbages(sheet))
     for leaf in ripest.leaves:
         check_leaf(leaf, edge_width)
-    return len({sprig.ink for sprig in ripest.sprigs if sprig.title != "rib"})
+    return len({sprig.ink for sprig in ripest.sprigs})
 
 
 def any_rule(rng):

@@ -38,23 +38,15 @@ class Side(NamedTuple):
         return printed.svg(self.seed, self.rules, [*self.place(), "--report", *more]).decode()
 
 
-def cause(sprig):
-    return sprig.title.split(",")[0]
-
-
-def grown(cabbage):
-    return [sprig for sprig in cabbage.sprigs if sprig.title != "rib"]
-
-
 def form(sprig):
-    return cause(sprig), tuple(sorted(sprig.twigs))
+    return sprig.cause, tuple(sorted(sprig.twigs))
 
 
 def tinted(cabbage, other):
-    """A yard's cabbage, as the ticket says that it looks beside the other."""
-    theirs = {form(sprig) for sprig in grown(other)}
+    """A yard's cabbage, as it should look beside the other: pale where both have the same sprig."""
+    theirs = {form(sprig) for sprig in other.sprigs}
     return cabbage._replace(leaves=[
-        leaf._replace(sprigs=[s._replace(ink=TINTS[cause(s)]) if form(s) in theirs else s for s in leaf.sprigs])
+        leaf._replace(strokes=[s._replace(ink=TINTS[s.cause]) if form(s) in theirs else s for s in leaf.strokes])
         for leaf in cabbage.leaves
     ])
 
@@ -64,25 +56,21 @@ def counted(count, noun):
 
 
 def tally(sprigs):
-    return ", ".join(counted(sum(cause(sprig) == microbe for sprig in sprigs), microbe) for microbe in MICROBES)
+    return ", ".join(counted(sum(sprig.cause == microbe for sprig in sprigs), microbe) for microbe in MICROBES)
 
 
 def line(side, cabbage):
-    sprigs, warmth = grown(cabbage), cabbage.warmth
-    unspent = set(range(1, warmth + 1)) - {day(sprig) for sprig in sprigs}
+    sprigs, warmth = cabbage.sprigs, cabbage.warmth
+    unspent = set(range(1, warmth + 1)) - {sprig.degree_day for sprig in sprigs}
     return f"winter {side.seed}, crock {side.crock}: {counted(warmth, 'degree-day')}, {tally(sprigs)}, {len(unspent)} unspent"
 
 
-def day(sprig):
-    return int(sprig.title.split()[-1])
-
-
 def pale(cabbage):
-    return [sprig for sprig in grown(cabbage) if sprig.ink in TINTS.values()]
+    return [sprig for sprig in cabbage.sprigs if sprig.ink in TINTS.values()]
 
 
 def full(cabbage):
-    return [sprig for sprig in grown(cabbage) if sprig.ink in INKS.values()]
+    return [sprig for sprig in cabbage.sprigs if sprig.ink in INKS.values()]
 
 
 def boxes(sheet):
@@ -141,7 +129,7 @@ def check_pair(left, right):
         for microbe, *rules in zip(MICROBES, left.rules, right.rules) for rule in dict.fromkeys(rules)
     ]
 
-    days = [day(sprig) for sprig in full(ours) + full(theirs)]
+    unshared = [sprig.degree_day for sprig in full(ours) + full(theirs)]
     assert tally(pale(ours)) == tally(pale(theirs))
     assert left.report(*right.against()).splitlines() == [
         f"left: {line(left, ours)}",
@@ -149,7 +137,7 @@ def check_pair(left, right):
         f"shared: {tally(pale(ours))}",
         f"only left: {tally(full(ours))}",
         f"only right: {tally(full(theirs))}",
-        f"they part at degree-day {min(days)}" if days else "the same veins",
+        f"they part at degree-day {min(unshared)}" if unshared else "the same veins",
     ], (left, right)
     return ours, theirs
 
@@ -186,7 +174,7 @@ check_both_ways(Side(1, 1, ["F[+FX][-FX]", CURL, FEATHER]), Side(1, 1, ["F[-FX][
 
 # After different curls, some feathers still grow in the same places, on other degree-days.
 ours, theirs = check_both_ways(Side(1, 3), Side(1, 3, [FORK, "F[--X]F+++F+++F+++<F", FEATHER]))
-assert {day(sprig) for sprig in pale(ours)} != {day(sprig) for sprig in pale(theirs)}
+assert {sprig.degree_day for sprig in pale(ours)} != {sprig.degree_day for sprig in pale(theirs)}
 
 # A crock shares all of its sprigs with itself, buried deeper.
 check_close_up(Side(1, 2, depths="32,66,66,4,49"))

@@ -15,25 +15,53 @@ USUAL = [
 ]
 
 
-class Sprig(NamedTuple):
+class Stroke(NamedTuple):
+    """One path of a leaf's veins, which is a whole sprig or a piece of rib."""
     title: str
     ink: str
     width: int
     twigs: tuple  # Each is a (root, tip) pair of points.
 
+    @property
+    def is_rib(self):
+        return self.title == "rib"
+
+    @property
+    def cause(self):
+        """Its microbe, or "rib"."""
+        return self.title.split(",")[0]
+
+    @property
+    def degree_day(self):
+        return 0 if self.is_rib else int(self.title.split()[-1])
+
 
 class Leaf(NamedTuple):
     outline: list
-    sprigs: list
+    strokes: list
 
     @property
     def twigs(self):
-        return [twig for sprig in self.sprigs for twig in sprig.twigs]
+        return [twig for stroke in self.strokes for twig in stroke.twigs]
+
+    @property
+    def rib(self):
+        """The rib's pieces, from its narrow tip down."""
+        return sorted((stroke for stroke in self.strokes if stroke.is_rib), key=lambda piece: piece.width)
+
+    @property
+    def sprigs(self):
+        """Oldest first."""
+        return sorted((stroke for stroke in self.strokes if not stroke.is_rib), key=lambda sprig: sprig.degree_day)
 
 
 class Cabbage(NamedTuple):
     warmth: int
     leaves: list
+
+    @property
+    def strokes(self):
+        return [stroke for leaf in self.leaves for stroke in leaf.strokes]
 
     @property
     def sprigs(self):
@@ -62,15 +90,15 @@ def shape(path):
     return points(path.get("d").strip("Mz"), float)
 
 
-def read_sprig(path):
+def read_stroke(path):
     twigs = tuple(tuple(points(part)) for part in path.get("d").split("M")[1:])
     title = path.find(SVG + "title").text
-    return Sprig(title, path.get("stroke"), int(path.get("stroke-width")), twigs)
+    return Stroke(title, path.get("stroke"), int(path.get("stroke-width")), twigs)
 
 
 def read_leaf(group):
     outline = points(group.find(SVG + "polygon").get("points"))
-    return Leaf(outline, [read_sprig(path) for path in group.iter(SVG + "path")])
+    return Leaf(outline, [read_stroke(path) for path in group.iter(SVG + "path")])
 
 
 def read_cabbage(group):

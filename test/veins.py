@@ -35,19 +35,16 @@ def bearing(start, end):
 
 def check_joints(leaf):
     """The twigs that a sprig has at a joint lie in one gap between the older twigs there."""
-    def day(sprig):
-        return 0 if sprig.title == "rib" else int(sprig.title.split()[-1])
-
     older = defaultdict(list)
-    for sprig in sorted(leaf.sprigs, key=day):
+    for stroke in leaf.rib + leaf.sprigs:
         ours = defaultdict(list)
-        for root, tip in sprig.twigs:
+        for root, tip in stroke.twigs:
             ours[root].append(bearing(root, tip))
             ours[tip].append(bearing(tip, root))
         for joint, bearings in ours.items():
             if walls := sorted(older[joint]):
                 gaps = {bisect.bisect(walls, way) % len(walls) for way in bearings}
-                assert len(gaps) == 1, f"{sprig.title} lies across an older vein at {joint}"
+                assert len(gaps) == 1, f"{stroke.title} lies across an older vein at {joint}"
             older[joint] += bearings
 
 
@@ -57,7 +54,7 @@ def check_geometry(leaves):
         check_joints(leaf)
         edges = list(zip(leaf.outline, leaf.outline[1:] + leaf.outline[:1]))
         assert all(is_inside(end, edges) for twig in leaf.twigs for end in twig)
-        assert all(sprig.ink == printed.INKS[sprig.title.split(",")[0]] for sprig in leaf.sprigs)
+        assert all(stroke.ink == printed.INKS[stroke.cause] for stroke in leaf.strokes)
         lines += edges + leaf.twigs
 
     # Only lines that overlap from left to right can cross.
@@ -73,7 +70,7 @@ def check(rules, seeds, more=()):
     for (less, paler), (more, riper) in zip(crocks, crocks[1:]):
         assert less < more or paler == riper
         for few, many in zip(paler, riper, strict=True):
-            assert few.outline == many.outline and set(few.sprigs) <= set(many.sprigs)
+            assert few.outline == many.outline and set(few.strokes) <= set(many.strokes)
 
     check_geometry(crocks[-1].leaves)
     return [(warmth, sum(len(leaf.twigs) for leaf in leaves)) for warmth, leaves in crocks]

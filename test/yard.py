@@ -114,7 +114,7 @@ def check(seed):
     frozen_share = (extent(cold.ice)[1] - cold.brine[0]) / (cold.brine[1] - cold.brine[0])
     assert 0.15 < frozen_share < 0.7, frozen_share
 
-    grown = [sum(sprig.title != "rib" for sprig in crock.cabbage.sprigs) for crock in (cold, buried)]
+    grown = [len(crock.cabbage.sprigs) for crock in (cold, buried)]
     assert grown[0] <= 25 and grown[1] >= 200, "from bare ribs to lace"
     return crocks.index(buried)
 
@@ -134,5 +134,5 @@ for moved, seed in enumerate([HARDEST, 1, 2, 1, 3]):
         depths[moved] = depth
         after = bury(seed, depths)
         assert all(after[at] == before[at] for at in range(5) if at != moved), (seed, depths)
-        assert set(before[moved].cabbage.sprigs) <= set(after[moved].cabbage.sprigs), (seed, depths)
+        assert set(before[moved].cabbage.strokes) <= set(after[moved].cabbage.strokes), (seed, depths)
         before = after
