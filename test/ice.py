@@ -61,7 +61,8 @@ def is_rim(mark, before):
 
 def spots_on_sprigs(group):
     """The middle and the tip of each twig in a cabbage, but for the ribs."""
-    x, foot = map(float, re.fullmatch(r"translate\((\S+) (\S+)\) scale\(1 -1\)", group.get("transform")).groups())
+    x, foot, magnification = printed.read_place(group)
+    assert magnification == 1
     scale = float(re.fullmatch(r"scale\((\S+)\)", group.find("*[@class='leaf']").get("transform"))[1])
     return [
         complex(x, foot) + scale * spot.conjugate()

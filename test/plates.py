@@ -6,12 +6,9 @@ import re
 from typing import NamedTuple
 
 import printed
-from printed import INKS, MICROBES, SVG, USUAL
+from printed import CURL, FEATHER, FORK, INKS, MICROBES, NO_ROOM, PAPER, SVG, USUAL
 
-FORK, CURL, FEATHER = USUAL
-PAPER = "#f4ead2"
 TINTS = {"fork": "#92b17f", "curl": "#e5937d", "feather": "#86a2c6"}
-NO_ROOM = "F[F<[X+F]++]++++++++<F+++FFX"
 
 
 class Side(NamedTuple):
@@ -76,8 +73,7 @@ def full(cabbage):
 def boxes(sheet):
     """The left, top, right and bottom of each cabbage on the sheet."""
     for group in sheet.iterfind(".//*[@class='cabbage']"):
-        place = re.fullmatch(r"translate\((\S+) (\S+)\) scale\((\S+) -\3\)", group.get("transform"))
-        x, y, scale = map(float, place.groups())
+        x, y, scale = printed.read_place(group)
         xs, ys = zip(*(corner for path in group.iterfind(SVG + "path") for corner in printed.shape(path)))
         yield x + scale * min(xs), y - scale * max(ys), x + scale * max(xs), y - scale * min(ys)
 

@@ -1,5 +1,6 @@
 """Runs the built program and reads its SVG back, for the scripts beside this file."""
 import os
+import re
 import subprocess
 import xml.etree.ElementTree as xml
 from typing import NamedTuple
@@ -7,12 +8,16 @@ from typing import NamedTuple
 SVG = "{http://www.w3.org/2000/svg}"
 MICROBES = ["fork", "curl", "feather"]
 INKS = {"rib": "#1d1c24", "fork": "#44702f", "curl": "#c9482a", "feather": "#24497a"}
-STRAW = "#e0a94e"
+PAPER, STRAW = "#f4ead2", "#e0a94e"
 USUAL = [
     "F[+++X][---X]F[++F[++X]-FX][--F[--X]+FX]",
     "F[---X]F+[---X]F++[----X]<F++[----X]F+++<F+++<F+++<F+++<F",
     "F[++F][--F]F[++<FX][--<FX]<F[++<F][--<F]<FX",
 ]
+FORK, CURL, FEATHER = USUAL
+
+# Its twigs almost touch, so its ink runs together at every size, and it never finds room.
+NO_ROOM = "F[F<[X+F]++]++++++++<F+++FFX"
 
 
 class Stroke(NamedTuple):
@@ -104,6 +109,12 @@ def read_leaf(group):
 def read_cabbage(group):
     leaves = [read_leaf(leaf) for leaf in group.iterfind("*[@class='leaf']")]
     return Cabbage(int(group.get("data-warmth")), leaves)
+
+
+def read_place(group):
+    """The x and y of a cabbage's foot on the sheet, and its scale. Its own y runs upward."""
+    place = re.fullmatch(r"translate\((\S+) (\S+)\) scale\((\S+) -\3\)", group.get("transform"))
+    return tuple(map(float, place.groups()))
 
 
 def cabbages(sheet):

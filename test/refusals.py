@@ -2,10 +2,8 @@
 """Checks that a long rule whose sprig is refused at bud after bud takes seconds, and not minutes."""
 import random
 
-import printed
 import timing
-
-FORK, CURL, FEATHER = printed.USUAL
+from printed import CURL, FEATHER, FORK
 
 # A long stem, whose last twigs loop back so near it that their ink would run into it.
 timing.check([FORK, CURL, "F" * 201 + "++++++" + "F" * 50 + "++++++" + "F" * 49])

@@ -6,10 +6,8 @@ The other tests say what's wrong with a print. If one is meant to change, replac
 import hashlib
 
 import printed
-from printed import USUAL
+from printed import CURL, FEATHER, FORK, NO_ROOM
 
-FORK, CURL, FEATHER = USUAL
-NO_ROOM = "F[F<[X+F]++]++++++++<F+++FFX"
 AT_BOTH_LIMITS = "F" + "X" * 299 + "+-" * 850
 OFTEN_REFUSED = "F" * 221 + "++++++" + "F" * 40 + "++++++" + "F" * 39
 

@@ -4,13 +4,12 @@
 With chosen depths, each crock is whole, at its depth, above its tag, and iced to the frost line.
 """
 import random
-import re
 from typing import NamedTuple
 
 import printed
-from printed import INKS, STRAW, SVG
+from printed import INKS, PAPER, STRAW, SVG
 
-PAPER, FROST, INDIGO = "#f4ead2", "#a9c4d0", INKS["feather"]
+FROST, INDIGO = "#a9c4d0", INKS["feather"]
 UNITS_PER_CM = 5
 
 
@@ -38,7 +37,7 @@ def wide_shape(marks, fill):
 def read_crocks(marks):
     for at, mark in enumerate(marks):
         if mark.get("class") == "cabbage":
-            x, foot = map(float, re.match(r"translate\((\S+) (\S+)\)", mark.get("transform")).groups())
+            x, foot, _ = printed.read_place(mark)
             vessel = next(m for m in marks[at::-1] if m.get("fill") == STRAW and m.get("stroke"))
             brine, after = extent(printed.shape(vessel)), marks[at + 1]
             assert brine[0] < foot < brine[1], "the cabbage isn't in its brine"
