@@ -1,4 +1,4 @@
-"""Times the built program, for the scripts beside this file."""
+"""Times the built program, for the time_ scripts beside this file."""
 import resource
 
 import printed
