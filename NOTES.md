@@ -29,21 +29,25 @@ Comments cite these by number.
 
 ## Other rules
 ### Winter and growth
-- A seed changes only the weather, and not the cabbage or the depths.
+- A seed changes only the weather, and the depths change neither the weather nor the snow.
 - A crock's warmth is measured at its lid over 120 days, and rounded to whole degree-days.
-- The ribs cost no warmth.
 - A microbe offers its largest sprig to every bud, oldest first, and then smaller ones. If even its
   smallest has no room, or has a twig too short to carve, the rest of its degree-days buy nothing.
 - A sprig sets out the way that its bud faces in the margin's picture, tilted by 30 degrees at most.
   If its rule begins with a turn, its first twig turns from there, as its own picture shows.
+- Two sprigs may leave one joint on opposite sides of a rib, and a later one may grow between an
+  older one's arms.
 - A sprig whose ink would break rule 3 is inked half as wide. If that's not enough, it has no room.
 
 ### Pictures
 - A sprig's foot is tucked under the vein that it grows from, even if its first twigs then hide
   beneath a rib. Nothing else covers a sprig but the see-through ice, and the pointer still finds
   its title there.
-- A plate is as wide as the yard's sheet. A comparison's sheet is taller, for its key and any second
-  row of rules.
+- The ice in a crock goes as far down as the frost does, and a tag beneath each cabbage gives its
+  warmth and its tally. On a plate, the tag also gives the winter and the crock's number.
+- A plate is as wide as the yard's sheet. A comparison's sheet is taller, for any second row of
+  rules and for its key, which explains the inks and says where the two part.
+- Whether a sprig is shared doesn't depend on its twigs' order, its ink's width or its degree-day.
 - Two sides' rules differ if their symbols do, even if they draw the same sprig. Rules that differ
   only in their spaces get one picture.
 
@@ -55,12 +59,14 @@ Comments cite these by number.
   repeats a bud, and a character is a Unicode code point.
 - Depths are refused unless some crock of that side's winter gets 25 degree-days at most, and has
   frost reaching over 20 cm below its lid. Any of the five will do, and the `frozen` crock at 4 cm
-  always counts. That goes for plates and reports too, and the right's depths are named
-  `--against-depths` even if they're taken from the left.
+  always counts. That goes for plates and reports too.
+- An error or a warning about the right side names its `--against-` option, even for depths or a
+  rule that's taken from the left.
 - Only the first error is reported. The order is a missing `--crock`, a bad crock, a bad list of
   depths, a bad rule, and last depths that leave no crock half frozen. Of each kind, the left's
   comes before the right's. A side's rules go fork, curl, feather, and a rule's length is judged
   before anything else about it.
-- The warnings come after the print, plate or report, and a side's go fork, curl, feather.
+- The warnings come after the print, plate or report, the left's first. A side's go fork, curl,
+  feather.
 - `--out` replaces an existing file. A print, plate or report that can't be saved exits with 1, and
   gives only that error.

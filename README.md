@@ -1,19 +1,32 @@
 # One Winter, Five Crocks
 
 This command carves an SVG woodblock print of a snowy yard, sliced open to show five buried crocks.
-Each holds the same halved cabbage. Every degree-day above freezing that reaches a crock buys one
-rewrite of a bud into a sprig of veins, and as the brine sours, three microbes take over in turn:
-one forks (green), one curls (red) and one feathers (blue). Their rules are carved in the margin.
-In a browser, rest the pointer on a sprig to see which degree-day bought it.
+Each holds the same halved cabbage, whose veins grow with the warmth that reaches it. A half-frozen
+crock stays nearly bare, while a snug one fills with lace.
 
+## Making a print
     stet build
     tmp/main > winter-1.svg
     tmp/main --seed 7 --out winter-7.svg
-    tmp/main --fork 'F[+FX][-FX]' --curl 'F[--X]F+++F+++F+++<F' --out my-rules.svg
+
+Each seed brings another winter. Open the print in a browser, and rest the pointer on a vein to see
+what grew it.
+
+- A *degree-day* is one day at one degree Celsius above freezing, so two days at 3 °C make six. A
+  crock's *warmth* is all the degree-days that it gets in the winter.
+- A *rib* is the black vein up the middle of a leaf, which is there from the start.
+- A *bud* is a place where new veins can grow. The first buds are on the ribs.
+- A *sprig* is a cluster of straight *twigs* that grows from one bud, and may carry new buds. Each
+  degree-day buys one sprig, if there's room.
+
+Three microbes grow the sprigs in turn. Degree-days 1 to 50 buy green *forks*, 51 to 125 buy red
+*curls*, and the rest buy blue *feathers*. Each microbe's rule is pictured in the margin.
 
 ## Changing a rule
 `--fork`, `--curl` and `--feather` each say what a bud turns into. Join a rule that begins with a
 dash to its option, as in `--curl=-F-FX`.
+
+    tmp/main --fork 'F[+FX][-FX]' --curl 'F[--X]F+++F+++F+++<F' --out my-rules.svg
 
 | Symbol | Meaning |
 |-|-|
@@ -23,80 +36,31 @@ dash to its option, as in `--curl=-F-FX`.
 | `<` | Make the later twigs a fifth shorter. |
 | `[` `]` | Grow a side branch, and come back. |
 
-A sprig is scaled, tilted or mirrored to fit, and grows whole or not at all. One whose twigs lie
-very close together gets a finer line, and doesn't grow if its ink would still run together. If a
-microbe grows no sprig in any crock, you still get the print and exit code 0, with a line on
-standard error:
+A sprig is scaled, tilted or mirrored to fit, and grows whole or not at all. It has no room where it
+would leave its leaf, lie across another vein or run its ink together. It may branch at its bud, as
+`[+FX][-FX]` does, but only into one gap between the older veins there.
 
-    crocks: --fork: this rule found no room, so no crock has any forks
-
-A rule may branch at its bud, as `[+FX][-FX]` does. Its sprig then has room only where all the twigs
-that begin at the bud lie in one gap between the older veins there, so it never lies across a rib or
-another sprig. `[+++++++++F]F`, a straight line with the bud in its middle, grows just five forks,
-one on each rib's tip. Two sprigs may still leave one joint on opposite sides of a rib, and a later
-one may grow between an older one's arms.
-
-A sprig also doesn't grow if one of its twigs is too short to carve at that size. A rule is *too
-fine* if its shortest twig is less than 0.6% of the straight distance from its bud to its furthest
-joint, so `F` 167 times is too fine, and 166 times isn't. Such a rule grows what it can, and always
-gets one of these lines, the second in place of the one about room. The cure is to lengthen a twig.
-
-    crocks: --feather: this rule's shortest twig may be too fine to carve, so fewer feathers may grow
-    crocks: --fork: this rule's shortest twig may be too fine to carve, and no crock has any forks
-
-A rule may have 300 F's and X's together, and 2,000 characters in all, counting spaces. A longer one
-is refused at once, with exit code 2. The usual print takes well under a second, and `FX` repeated
-150 times, for all three microbes, about 8 seconds. The slowest known rules within the limits take
-about 5 minutes: a fork and a curl of 200 buds each, and a long feather that seldom has room at any
-of them (slow/slowest.py).
-
-## Choosing the depths
-`--depths` gives the five lids' depths in centimeters, from the left. Each is a whole number from 4
-to 66, in plain digits with no leading zero, and only commas go between them. The usual depths are
-`32,4,66,4,49`.
-
-    tmp/main --depths 60,4,20,4,66 --out my-depths.svg
-
-The weather and the snow stay as they are, so moving one lid changes no other crock's warmth or
-veins, and a crock that's buried deeper keeps every sprig that it had. The yard shows each crock at
-its depth, with ice as far as the frost reaches. Plates, reports and warnings use the new warmths.
-
-Every winter has a half-frozen crock, so depths that leave none, such as `66,66,66,66,66`, are
-refused. It's enough to leave the `frozen` crock at 4 cm, or to raise another well into the frost.
-NOTES.md has the exact rule. So to see the frozen crock buried deep, raise another lid:
-
-    tmp/main --crock frozen --against-depths 32,4,66,66,4 --out thawed.svg
-
-## A close-up
-`--crock C` carves a plate of one crock's cabbage in place of the yard, over three times as wide and
-with no ice. Its tag gives the winter, the crock's number, its warmth and its tally. C is 1 to 5 from
-the left, or `drift` or `frozen` for the one of crocks 2 and 4 that's beneath that winter's drift or
-isn't, however deep they're buried.
+## Looking at one cabbage or two
+`--crock` carves a *plate* of one cabbage, over three times as wide and with no ice. It takes 1 to 5
+from the left, or `drift` or `frozen`. The wind drifts snow over crock 2 or 4. `drift` names that
+one and `frozen` the other, however deep they're buried.
 
     tmp/main --crock drift --out lace.svg
 
-## A comparison
-With `--crock`, any of `--against-crock`, `--against-seed`, `--against-depths`, `--against-fork`,
-`--against-curl` and `--against-feather` puts a second cabbage to the right. Whatever they don't give
-is as on the left.
+To compare it with a second cabbage on the right, add any of `--against-crock`, `--against-seed`,
+`--against-depths`, `--against-fork`, `--against-curl` and `--against-feather`. Whatever they don't
+give is as on the left.
 
     tmp/main --crock 1 --against-crock 5 --out two-crocks.svg
-    tmp/main --crock drift --against-seed 2 --out each-winters-drift.svg
-    tmp/main --crock 1 --against-depths 50,4,66,4,49 --out deeper.svg
     tmp/main --crock 3 --against-curl 'F[--X]F+++F+++F+++<F' --out two-curls.svg
 
-A sprig is *shared* if the other cabbage has one of the same microbe with exactly the same twigs in
-the same places. The twigs' order, the ink's width and the degree-day don't matter. Shared sprigs are
-printed in a pale tint of their ink, the rest in full ink, and ribs in black. A key beneath the
-picture explains this, and says where the two part. Where the sides' rules differ, the margin shows
-both pictures, marked left and right. A comparison takes about twice as long as a print.
+A sprig is *shared*, and printed pale, if the other cabbage has one of the same microbe with the
+same twigs in the same places. The two *part* at the earliest degree-day that bought an unshared
+sprig on either side. The margin shows both sides' rules where they differ.
 
-## A report
-`--report` gives text in place of any picture, and `--out` saves it. Alone, it has a line for each
-crock, and with `--crock`, just that one. Unspent degree-days are those that bought nothing.
-
-    $ tmp/main --seed 5 --crock 5 --report
-    winter 5, crock 5: 126 degree-days, 50 forks, 75 curls, 1 feather, 0 unspent
+## Counting the sprigs
+`--report` gives text in place of any picture, and `--out` saves it. Without `--crock`, it has a line
+for each crock. Unspent degree-days are those that bought nothing.
 
     $ tmp/main --crock drift --against-seed 2 --report
     left: winter 1, crock 2: 380 degree-days, 50 forks, 75 curls, 255 feathers, 0 unspent
@@ -106,97 +70,102 @@ crock, and with `--crock`, just that one. Unspent degree-days are those that bou
     only right: 0 forks, 0 curls, 0 feathers
     they part at degree-day 366
 
-That's the earliest degree-day that bought an unshared sprig on either side. If there's none, the
-last line is `the same veins`.
+If they never part, the last line is `the same veins`.
 
-## Errors and warnings
-Any other C, a list of depths of any other form, or an `--against-` option without `--crock`, exits
-with 2, makes nothing, and names the option. A bad list is reported after a bad crock and before a
-bad rule. Depths that leave no crock half frozen are refused in the same way, but last. The right's
-depths and rules are judged like the left's, after them, and named as in `--against-fork`.
+## Choosing the depths
+`--depths` gives the five lids' depths in centimeters, from the left. Each is a whole number from 4
+to 66, in plain digits with no leading zero, and only commas go between them. The usual depths are
+`32,4,66,4,49`.
 
-Plates and reports get the same warnings, that a rule found no room or is too fine. They judge all
-five crocks of a side's winter, shown or not. The right's warnings follow the left's, and name
-`--against-fork` and so on, even for a rule that's taken from the left.
+    tmp/main --depths 60,4,20,4,66 --out my-depths.svg
 
-## What's proved, and what's tested
-The proofs are about the veins as they're grown and compared. It's only tested that your options
-pick the right winter, depths, rules and crock for each side, and that the picture or the report
-shows what was grown. Nothing proves that any sprig grows, or how long a run takes.
+Depths that leave no crock half frozen, such as `66,66,66,66,66`, are refused. Leave the `frozen`
+crock at 4 cm, or raise another well into the frost, as this does to bury the frozen one deep:
 
-Proved of the veins, for any rules and any warmth:
-- With the same rules, crocks of equal warmth have the same veins, and a riper cabbage has every
-  branch of a less ripe one. That holds from one winter to another too (src/history.stet).
-- Every twig is a rib, or is marked as a fork of degree-days 1 to 50, a curl of 51 to 125, or a
-  feather of a later one. That it has that microbe's shape is only tested.
-- Veins never cross: within a leaf, a twig's center line meets older ones only at the point that it
-  grows from, and the twigs that one degree-day grew from that point all lie in one gap between the
-  older ones (src/joints.stet). Finding the twigs at a point and putting them in order around it are
-  only tested, and so is that a degree-day buys no more than one sprig.
-- Veins never leave their leaf: each twig's center line is strictly inside it, and is joined to the
-  leaf's base (src/staying_inside.stet).
+    tmp/main --crock frozen --against-depths 32,4,66,66,4 --out thawed.svg
 
-The last two hold because each twig is checked as it's added, and a sprig with a bad twig doesn't
-grow. That check is proved to miss no other point where two center lines meet.
+## Warnings and errors
+If a rule is too fine, or no crock has any of its sprigs, you still get your picture or report and
+exit code 0, with a warning like these on standard error:
 
-Proved of chosen depths, for any winter and rules (src/yard.stet):
-- A crock whose lid stays put keeps its warmth and its veins, wherever the other lids go.
-- A crock that's buried deeper keeps every twig that it had, provided that it's no colder there.
-  That it never is colder is only tested.
+    crocks: --fork: this rule found no room, so no crock has any forks
+    crocks: --feather: this rule's shortest twig may be too fine to carve, so fewer feathers may grow
+    crocks: --fork: this rule's shortest twig may be too fine to carve, and no crock has any forks
 
-Proved of plates and comparisons:
-- A cabbage that's lifted out for a plate has the veins and the warmth that it has in its yard,
-  whatever it's set against.
-- A sprig counts as shared, and gets a pale ink, exactly when the other side has one of the same
-  microbe with the same twigs. Only ribs are black.
-- Two cabbages part at the earliest degree-day that bought an unshared sprig, and a cabbage never
-  parts from itself (src/comparison.stet).
-- Swapping the sides swaps the unshared sprigs, and keeps the degree-day at which they part. That
-  the count of shared sprigs stays the same is only tested.
+A rule is *too fine* if its shortest twig is less than 0.6% of the straight distance from its bud to
+its furthest joint, as in `F` 167 times. It grows what it can, and is never said to lack room. The
+cure is to lengthen that twig.
 
-The last three start from a list of each side's sprigs. Gathering a cabbage's twigs into that list,
-and handing it to the other side, are only tested.
+A bad crock, list of depths or rule, or an `--against-` option without `--crock`, makes nothing,
+names the option and exits with 2. NOTES.md has the exact rules.
 
-Also proved:
-- An accepted rule has at most 300 twigs and buds, and 2,000 characters. That an X counts even if it
-  repeats a bud, and that no shorter rule is called too long, are only tested.
-- A microbe has a warning exactly when its rule is too fine or none of the five crocks has any of
-  its sprigs. Measuring how fine a rule is, choosing the words, and printing each warning once are
-  only tested.
-- The shortcut that saves time on long rules refuses no sprig that its leaf would accept
-  (src/snags.stet).
-- Making a print, a plate or a report uses no clock, file or fresh randomness, so the same options
-  give the same one.
+## Limits and speed
+A rule may have 300 F's and X's together, and 2,000 characters in all, counting spaces. A longer one
+is refused at once. The usual print takes well under a second, and `FX` 150 times for all three
+microbes takes about 8 seconds. The slowest known rules (slow/slowest.py) take about 5 minutes. A
+comparison takes about twice as long as a print.
 
-Checked on every run, with a proof that the check is never skipped:
-- A leaf's outline is closed, and its base is strictly inside it.
-- Two twigs' inks touch only near where they're joined (NOTES.md says how near), and no ink shows
-  beyond the line around its leaf. That this check measures the ink correctly is only tested.
-- The crock beneath the drift gets at least 200 degree-days at its usual 4 cm, as the drift is
-  deepened until it does.
+## What's proved, and what's only tested
+`stet prove` checks the proofs, and `stet test --scripts` runs the tests. The proofs are about the
+veins as they're grown and compared, for any rules and any winter. Nothing proves that any sprig
+grows, or how long a run takes.
 
-Only tested:
-- No two leaves overlap, so the veins of one can't cross another's.
-- With the usual rules, every degree-day buys a sprig until the cabbage is lace.
-- A microbe offers its sprig to every bud, oldest first, and gives up only when even its smallest has
-  no room, or has a twig too short to carve. The growth is compared with a plain model of that
-  (src/growth.tests).
-- The SVG shows just the veins that were grown. test/veins.py checks their center lines and their
-  joints, and test/ink.py their ink, with geometry of their own.
-- Nothing but older veins and the see-through ice is printed over a sprig, and the pointer finds
-  each sprig's title (test/browser.py, which is skipped unless Chromium is installed).
-- The ice shows over the veins, and at least a third of each shows through it, but for beneath its
-  fine rim (test/ice.py, which needs no browser).
-- A rule whose twigs cross or overlap is refused, whichever way it faces.
-- A well-formed list of depths is refused exactly when it leaves no crock half frozen.
-- A plate shows just the veins of its yard's print, large, whole and with no ice, and pale where
-  they're shared. The report counts just what the plate shows, and swapping the sides only swaps
-  them (test/plates.py, which finds the shared sprigs by itself).
-- Each picture in the margin is its rule. Every sprig is a whole copy of one, in its ink, grows from
-  an unused bud, sets out within 30 degrees of the way that a bud there faces in the margin, and has
-  the right degree-day in its title (test/causes.py).
-- The tags, the key and the margin's labels spell the right words and numbers. The shapes of the
-  letters themselves were checked only by eye.
-- Every winter has a half-frozen, nearly bare crock, and more cover never makes a crock colder. The
-  ice, the frost line and the drift are printed where they belong, and each crock is printed whole,
-  at its chosen depth, with its tag beneath it (test/yard.py).
+### Growth
+It's proved that, with the same rules, crocks of equal warmth have the same veins, and a riper
+cabbage has every branch of a less ripe one, even across winters. It's also proved that every twig
+is a rib or is marked with the microbe whose turn it was, and that the shortcut that saves time on
+long rules refuses no sprig that its leaf would accept.
+
+It's only tested that a sprig has its microbe's shape, grows from an unused bud and sets out the way
+that the bud faces, and that a degree-day buys at most one. Tests alone also check the order in
+which buds and sizes are tried, and that the usual rules spend every degree-day until the cabbage is
+lace.
+
+### Veins never cross or leave their leaf
+It's proved that each twig's center line is strictly inside its leaf, is joined to the leaf's base,
+and meets the leaf's older twigs only at the point that it grows from. The twigs that one degree-day
+grew from that point are proved to lie in one gap between the older ones. This holds because each
+twig is checked as it's added, by a check that's proved to miss no other point where two lines meet.
+
+Every run also checks that a leaf's outline is closed around its base, that inks touch only near
+where they're joined, and that no ink shows beyond its leaf's edge line. It's proved that those
+checks are never skipped.
+
+It's only tested that the ink is measured correctly, that the twigs at a point are all found and put
+in order around it, and that no two leaves overlap.
+
+### Winters and depths
+It's proved that a crock whose lid stays put keeps its warmth and its veins, wherever the others go,
+and that one that's buried deeper keeps every twig, provided that it's no colder there. Every run
+deepens the drift until its crock would get 200 degree-days at 4 cm, and is proved not to skip that.
+
+It's only tested that more cover never makes a crock colder, that every winter has a half-frozen,
+nearly bare crock, and that well-formed depths are refused exactly when they leave none.
+
+### Plates and comparisons
+It's proved that a cabbage on a plate has the veins and the warmth that it has in its yard, whatever
+it's set against. Given a list of each side's sprigs, it's proved that just the shared ones get a
+pale ink, that only ribs are black, that two cabbages part where this page says, and that none parts
+from itself. Swapping the sides is proved to swap the unshared sprigs, and to keep where they part.
+
+It's only tested that those lists are gathered correctly and handed to the other side, and that a
+swap keeps the count of shared sprigs.
+
+### Options and warnings
+It's proved that an accepted rule has at most 300 twigs and buds and 2,000 characters, and that a
+microbe has a warning exactly when its rule is too fine or none of the five crocks has its sprigs.
+
+It's only tested that your options pick the right winter, depths, rules and crock, that a repeated X
+counts, that no shorter rule is called too long, and that a rule whose twigs cross is refused.
+Measuring how fine a rule is, choosing a warning's words and printing it once are only tested too.
+
+### Pictures and reports
+It's proved that making one uses no clock, file or fresh randomness, so the same options give the
+same one.
+
+All that they show is only tested, by reading it back. That covers the veins and their titles, the
+counts, the margin's pictures, the words, and the places of the crocks, the ice and the drift. It's
+also tested that nothing but older veins and the see-through ice covers a sprig, and that at least a
+third of a vein shows through the ice, except beneath its fine rim. The test of the pointer and of
+what covers a sprig (test/browser.py) is skipped unless Chromium is installed. The shapes of the
+letters were checked only by eye.
